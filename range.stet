@@ -1,0 +1,58 @@
+// Ranges of keys. Each end of a range is an edge, which lies between keys and never on one, so
+// inclusive, exclusive and unbounded ends all follow the same rules.
+
+// A place between keys. `start` is below every key, and `end` is above every key.
+pub type Edge<K> = start | before(K) | after(K) | end
+
+// The keys that lie between two edges.
+pub data Range<K: Ordered + Copy> { low: Edge<K>, high: Edge<K> } where not high.is_below(low)
+
+// A range was given its ends the wrong way around. If it were taken for an empty range, a query
+// would report that nothing is there and that nothing is missing.
+pub data BackwardRange {}
+
+BackwardRange is Shown {
+  fn text(self) -> Text { "the range ends before it starts" }
+}
+
+// Whether this edge comes strictly earlier than the other.
+pub fn Edge.is_below<K: Ordered>(self, other: Edge<K>) -> Bool {
+  match (self, other) {
+    (:end, _) | (_, :start) => false
+    (:start, _) | (_, :end) => true
+    (:before(a), :after(b)) => a <= b
+    (:before(a), :before(b)) | (:after(a), :before(b)) | (:after(a), :after(b)) => a < b
+  }
+}
+
+// Whether the key lies above this edge.
+pub fn Edge.is_below_key<K: Ordered>(self, key: K) -> Bool {
+  match self {
+    :start => true
+    :before(bound) => bound <= key
+    :after(bound) => bound < key
+    :end => false
+  }
+}
+
+// The keys between two edges, as in `Range.between(:after(cursor), :end)`.
+pub fn Range.between(take low: Edge<K>, take high: Edge<K>) -> Range<K> fails BackwardRange {
+  if high.is_below(low) { fail BackwardRange {} }
+  Range { low, high }
+}
+
+// The keys from `first` up to, but not including, `limit`.
+pub fn Range.span(take first: K, take limit: K) -> Range<K> fails BackwardRange {
+  Range.between(:before(first), :before(limit))
+}
+
+// Just one key.
+pub fn Range.only(key: K) -> Range<K> { Range { low: :before(key), high: :after(key) } }
+
+// Every key.
+pub fn Range.everything() -> Range<K> { Range { low: :start, high: :end } }
+
+pub fn Range.has(self, key: K) -> Bool { @low.is_below_key(key) and not @high.is_below_key(key) }
+
+// Whether both ends are the same edge.
+pub fn Range.is_empty(self) -> Bool { @low == @high }
