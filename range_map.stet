@@ -1,0 +1,96 @@
+// Gives every key a value, and stores only the edges at which that value changes.
+
+import sorted { SortedMap }
+import ./range { Edge, Range }
+import ./slices { entries_in, first_in, last_in, remove_in }
+
+// An edge beside a key, in a form that sorts: the key, and whether the edge is after it.
+type Position<K> = (K, Bool)
+
+// Each change holds the value from its position up to the next change. No change repeats the value
+// below it, which is what joins ranges that touch.
+pub type RangeMap<K: Key + Ordered + Copy + Owned, T: Plain + Equal> {
+  initial: T,
+  changes: SortedMap<Position<K>, T>,
+}
+
+// A range whose keys all have one value.
+pub data Run<K: Ordered + Copy, T> { range: Range<K>, value: T }
+
+// Gives every key the same value.
+pub fn RangeMap.new(initial: T) -> RangeMap<K, T> { RangeMap { initial, changes: SortedMap.new() } }
+
+pub fn RangeMap.get(self, key: K) -> T { @value_above(:before(key)) }
+
+// Gives every key in the range this value.
+pub fn RangeMap.set(edit self, range: Range<K>, value: T) {
+  if range.is_empty() { return }
+
+  below = @value_below(range.low)
+  above = @value_above(range.high)
+  remove_in(edit @changes, Range { low: just_below(range.low), high: just_above(range.high) })
+
+  if range.low is :start { @initial = value }
+  if value != below and position_of(range.low) is some(low) { _ = @changes.put(low, value) }
+  if above != value and position_of(range.high) is some(high) { _ = @changes.put(high, above) }
+}
+
+// Splits a range wherever the value changes. The runs are in ascending order, and none is empty.
+pub fn RangeMap.runs(self, range: Range<K>) -> List<Run<K, T>> {
+  var runs = List<Run<K, T>>(), low = copy range.low
+  while low.is_below(range.high) {
+    run = @run_above(low)
+    high = if range.high.is_below(run.range.high) { range.high } else { run.range.high }
+    runs.push(Run { range: Range { low, high }, value: run.value })
+    low = high
+  }
+
+  runs
+}
+
+// The run from an edge up to the next change.
+pub fn RangeMap.run_above(self, low: Edge<K>) -> Run<K, T> {
+  change = first_in(@changes, Range { low: just_above(low), high: :end })
+  high = if change is some(found) { edge_at(found.key) } else { :end }
+  Run { range: Range { low, high }, value: @value_above(low) }
+}
+
+fn RangeMap.value_above(self, edge: Edge<K>) -> T {
+  last_in(@changes, Range { low: :start, high: just_above(edge) })?.value else @initial
+}
+
+fn RangeMap.value_below(self, edge: Edge<K>) -> T {
+  last_in(@changes, Range { low: :start, high: just_below(edge) })?.value else @initial
+}
+
+fn position_of<K: Copy>(edge: Edge<K>) -> Position<K>? {
+  match edge {
+    :before(key) => (key, false)
+    :after(key) => (key, true)
+    :start | :end => none
+  }
+}
+
+fn edge_at<K: Copy>(position: Position<K>) -> Edge<K> {
+  (key, is_after) = position
+  if is_after { :after(key) } else { :before(key) }
+}
+
+// Positions are the keys of `changes`, so a range of changes has edges on either side of them.
+fn just_below<K: Copy>(edge: Edge<K>) -> Edge<Position<K>> {
+  match edge {
+    :start => :start
+    :before(key) => :before((key, false))
+    :after(key) => :before((key, true))
+    :end => :end
+  }
+}
+
+fn just_above<K: Copy>(edge: Edge<K>) -> Edge<Position<K>> {
+  match edge {
+    :start => :start
+    :before(key) => :after((key, false))
+    :after(key) => :after((key, true))
+    :end => :end
+  }
+}
