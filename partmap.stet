@@ -1,9 +1,94 @@
-// An ordered map for data that's loaded in pieces, such as a chat history or a calendar.
+// An ordered map for data that's loaded in pieces, such as a chat history or a calendar. It tells
+// apart the keys that are present, those that are known to be absent, and those that are unknown.
 
 pub module
 
-import ./range
+import sorted { SortedMap }
+import ./range as ranges
+import ./range_map { RangeMap }
+import ./slices { remove_in }
 
-pub type Edge<K> = range.Edge<K>
-pub type Range<K: Ordered + Copy> = range.Range<K>
-pub type BackwardRange = range.BackwardRange
+pub type Edge<K> = ranges.Edge<K>
+pub type Range<K: Ordered + Copy> = ranges.Range<K>
+pub type BackwardRange = ranges.BackwardRange
+
+// Everything that the source had in a range, at one revision. A greater revision is newer. The
+// entries can be in any order.
+pub data Page<K: Ordered + Copy, V> { range: Range<K>, revision: Int, entries: List<(K, V)> }
+
+// Why a page was refused, with the index of the entry that's at fault.
+pub type BadPage = outside_range(Int) | repeated_key(Int)
+
+BadPage is Shown {
+  fn text(self) -> Text {
+    match self {
+      :outside_range(index) => "entry {index} of the page is outside the page's range"
+      :repeated_key(index) => "entry {index} of the page has the key of an earlier one"
+    }
+  }
+}
+
+// What the map knows about one key.
+pub type Lookup<V> = present(V) | absent | unknown
+
+pub type PartialMap<K: Key + Ordered + Copy + Owned, V: Copy + Owned> {
+  entries: SortedMap<K, V>,
+
+  // The oldest revision that may still be loaded, or none where nothing is remembered. It covers
+  // whole ranges and not just entries, so a deleted entry needs no tombstone.
+  revisions: RangeMap<K, Int?>,
+
+  // Where the map can vouch for its entries. It's kept apart from the revisions so that any number
+  // of touching pages are one run.
+  complete: RangeMap<K, Bool>,
+}
+
+// Returns a map in which every key is unknown.
+pub fn PartialMap.new() -> PartialMap<K, V> {
+  PartialMap {
+    entries: SortedMap.new(),
+    revisions: RangeMap.new(none),
+    complete: RangeMap.new(false),
+  }
+}
+
+// The number of entries that the map holds.
+pub fn PartialMap.size(self) -> Int { @entries.size }
+
+pub fn PartialMap.get(self, key: K) -> Lookup<V> {
+  if not @complete.get(key) { return :unknown }
+  if @entries.get(key) is some(value) { :present(value) } else { :absent }
+}
+
+// The revision that's remembered for a key, whether or not it has an entry. An older page can't
+// change that key.
+pub fn PartialMap.revision_of(self, key: K) -> Int? { @revisions.get(key) }
+
+// Replaces what the map has in the page's range, except where it remembers a newer revision.
+pub fn PartialMap.load(edit self, take page: Page<K, V>) fails BadPage {
+  check_entries(page)
+
+  Page { range, revision, entries } = take page
+  for run in @revisions.runs(range) {
+    if run.value is some(remembered) and remembered > revision { continue }
+    remove_in(edit @entries, run.range)
+    @revisions.set(run.range, revision)
+    @complete.set(run.range, true)
+  }
+
+  // Any key of the page that has another revision now has a newer one.
+  for (key, value) in take entries {
+    if @revisions.get(key) == revision { _ = @entries.put(key, value) }
+  }
+}
+
+// An entry outside the range would have no revision to protect it, and a repeated key has no one
+// value.
+fn check_entries<K: Key + Ordered + Copy + Owned, V>(page: Page<K, V>) fails BadPage {
+  var seen = Set<K>()
+  for index, (key, _) in page.entries {
+    if not page.range.has(key) { fail :outside_range(index) }
+    if seen.has(key) { fail :repeated_key(index) }
+    seen.add(key)
+  }
+}

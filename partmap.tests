@@ -1,0 +1,57 @@
+type Chat = PartialMap<Int, Text>
+
+fn page(first: Int, limit: Int, revision: Int, take entries: List<(Int, Text)>) -> Page<Int, Text> {
+  Page { range: Range.span(first, limit), revision, entries }
+}
+
+test "a key is present, absent or unknown" {
+  var chat = Chat.new()
+  expect chat.get(12) == :unknown
+
+  chat.load(page(10, 20, 1, [(15, "there"), (12, "hi")]))
+  expect chat.get(12) == :present("hi") and chat.size() == 2
+  expect chat.get(10) == :absent and chat.get(19) == :absent
+  expect chat.get(9) == :unknown and chat.get(20) == :unknown
+}
+
+test "a page that isn't older replaces and deletes entries" {
+  var chat = Chat.new()
+  chat.load(page(10, 20, 5, [(12, "hi"), (15, "typo")]))
+  chat.load(page(10, 20, each(5, 6), [(12, "hello")]))
+  expect chat.get(12) == :present("hello") and chat.get(15) == :absent
+}
+
+test "an older page only fills in around what's newer" {
+  var chat = Chat.new()
+  chat.load(page(10, 20, 5, [(12, "edited"), (13, "new")]))
+  chat.load(page(0, 30, 4, [(3, "early"), (12, "original"), (15, "deleted"), (25, "late")]))
+  expect chat.get(12) == :present("edited") and chat.get(13) == :present("new")
+  expect chat.get(15) == :absent
+  expect chat.get(3) == :present("early") and chat.get(25) == :present("late")
+  expect chat.revision_of(15) == 5 and chat.revision_of(25) == 4 and chat.revision_of(30) is none
+}
+
+test "a deletion that arrives before its page still holds" {
+  var chat = Chat.new()
+  chat.load(Page { range: Range.only(15), revision: 2, entries: [] })
+  chat.load(page(10, 20, 1, [(14, "kept"), (15, "deleted")]))
+  expect chat.get(14) == :present("kept") and chat.get(15) == :absent
+}
+
+test "the least and greatest keys and revisions are like any others" {
+  least = Int.min_value()
+  greatest = Int.max_value()
+  var chat = Chat.new()
+  chat.load(Page { range: Range.only(greatest), revision: greatest, entries: [(greatest, "new")] })
+  chat.load(Page { range: Range.everything(), revision: least, entries: [(least, "old")] })
+  expect chat.get(least) == :present("old") and chat.get(greatest) == :present("new")
+}
+
+test "a bad page changes nothing" {
+  var chat = Chat.new()
+  chat.load(page(10, 20, 1, [(12, "hi")]))
+  expect chat.load(page(10, 30, 2, [(11, "a"), (30, "b")])) fails :outside_range(1)
+  expect chat.load(page(10, 30, 2, [(11, "a"), (14, "b"), (11, "c")])) fails :repeated_key(2)
+  expect chat.get(11) == :absent and chat.get(12) == :present("hi") and chat.get(25) == :unknown
+  expect chat.revision_of(12) == 1
+}

@@ -1,0 +1,56 @@
+// Compares the map with a model that keeps a separate record for each key.
+
+import partmap { Lookup, Page, PartialMap }
+import ../cells { CellRange, cell_count }
+
+// With so few, pages often tie or arrive out of order.
+type Revision = Int where 0 <= it <= 3
+
+type Step = load(CellRange, Revision, [Bool; cell_count])
+
+data Cell { value: Int? = none, revision: Int? = none, is_complete: Bool = false }
+
+fn Cell.lookup(self) -> Lookup<Int> {
+  match (@value, @is_complete) {
+    (some(value), true) => :present(value)
+    (none, true) => :absent
+    (_, false) => :unknown
+  }
+}
+
+// Each page's entries have its step's number as their value.
+fn apply_to_map(edit map: PartialMap<Int, Int>, step: Step, number: Int) {
+  match step {
+    :load(cells, revision, has_entry) => {
+      entries = cells.list().filter(key => has_entry[key]).map(key => (key, number))
+      map.load(Page { range: cells.range(), revision, entries })
+    }
+  }
+}
+
+fn apply_to_model(edit model: [Cell], step: Step, number: Int) {
+  match step {
+    :load(cells, revision, has_entry) => for key in cells.list() {
+      if model[key].revision is some(remembered) and revision < remembered { continue }
+      value: Int? = if has_entry[key] { number } else { none }
+      model[key] = Cell { value, revision, is_complete: true }
+    }
+  }
+}
+
+fn expect_same_keys(map: PartialMap<Int, Int>, model: [Cell]) {
+  expect map.size() == model.count(cell => cell.value is not none)
+  for key, cell in model {
+    expect map.get(key) == cell.lookup()
+    expect map.revision_of(key) == cell.revision
+  }
+}
+
+test "the map agrees with the model after every step" (steps: List<Step>) {
+  var map = PartialMap<Int, Int>.new(), model = List.filled(cell_count, Cell {})
+  for number, step in steps {
+    apply_to_map(edit map, step, number)
+    apply_to_model(edit model, step, number)
+    expect_same_keys(map, model)
+  }
+}
