@@ -6,7 +6,7 @@ pub module
 import sorted { SortedMap }
 import ./range as ranges
 import ./range_map { RangeMap }
-import ./slices { remove_in }
+import ./slices { entries_in, remove_in }
 
 pub type Edge<K> = ranges.Edge<K>
 pub type Range<K: Ordered + Copy> = ranges.Range<K>
@@ -30,6 +30,10 @@ BadPage is Shown {
 
 // What the map knows about one key.
 pub type Lookup<V> = present(V) | absent | unknown
+
+// The entries that the map has in a range, and the parts of that range that it can't vouch for.
+// Both are in ascending order.
+pub data View<K: Ordered + Copy, V> { entries: List<(K, V)>, gaps: List<Range<K>> }
 
 pub type PartialMap<K: Key + Ordered + Copy + Owned, V: Copy + Owned> {
   entries: SortedMap<K, V>,
@@ -63,6 +67,25 @@ pub fn PartialMap.get(self, key: K) -> Lookup<V> {
 // The revision that's remembered for a key, whether or not it has an entry. An older page can't
 // change that key.
 pub fn PartialMap.revision_of(self, key: K) -> Int? { @revisions.get(key) }
+
+pub fn PartialMap.query(self, range: Range<K>) -> View<K, V> {
+  var entries = List<(K, V)>()
+  if entries_in(@entries, range) is some(found) {
+    for entry in found { entries.push((entry.key, entry.value)) }
+  }
+
+  View { entries, gaps: @gaps(range) }
+}
+
+// The parts of a range that are still to be fetched, in ascending order. No two of them touch.
+pub fn PartialMap.gaps(self, range: Range<K>) -> List<Range<K>> {
+  @complete.ranges_with(range, false)
+}
+
+// The parts of a range that aren't gaps, in ascending order. No two of them touch.
+pub fn PartialMap.complete_ranges(self, range: Range<K>) -> List<Range<K>> {
+  @complete.ranges_with(range, true)
+}
 
 // Replaces what the map has in the page's range, except where it remembers a newer revision.
 pub fn PartialMap.load(edit self, take page: Page<K, V>) fails BadPage {

@@ -55,3 +55,45 @@ test "a bad page changes nothing" {
   expect chat.get(11) == :absent and chat.get(12) == :present("hi") and chat.get(25) == :unknown
   expect chat.revision_of(12) == 1
 }
+
+test "a query gives the entries and the gaps in its range" {
+  var chat = Chat.new()
+  chat.load(page(10, 20, 1, [(19, "b"), (10, "a")]))
+  chat.load(page(30, 40, 1, [(30, "c"), (35, "d")]))
+  expect chat.query(Range.span(5, 35)) == View {
+    entries: [(10, "a"), (19, "b"), (30, "c")],
+    gaps: [Range.span(5, 10), Range.span(20, 30)],
+  }
+
+  expect chat.query(Range.span(11, 19)) == View { entries: [], gaps: [] }
+  expect chat.query(Range.span(25, 25)) == View { entries: [], gaps: [] }
+}
+
+test "pages that touch are joined, whatever their revisions" {
+  var chat = Chat.new()
+  chat.load(page(0, 10, 3, []))
+  chat.load(page(20, 30, 1, []))
+  chat.load(page(10, 20, 2, []))
+  expect chat.complete_ranges(Range.everything()) == [Range.span(0, 30)]
+  expect chat.gaps(Range.everything())
+    == [Range.between(:start, :before(0)), Range.between(:before(30), :end)]
+}
+
+test "one key between two pages is a gap" {
+  var words = PartialMap<Text, Int>.new()
+  words.load(Page { range: Range.between(:start, :before("m")), revision: 1, entries: [("a", 1)] })
+  words.load(Page { range: Range.between(:after("m"), :end), revision: 1, entries: [("ma", 2)] })
+  expect words.gaps(Range.everything()) == [Range.only("m")]
+  expect words.get("m") == :unknown and words.get("") == :absent
+}
+
+test "ranges of whole numbers that only have neighboring keys don't touch" {
+  var chat = Chat.new()
+  chat.load(Page { range: Range.only(5), revision: 1, entries: [] })
+  chat.load(Page { range: Range.only(6), revision: 1, entries: [] })
+  gap = Range<Int>.between(:after(5), :before(6))
+  expect chat.gaps(Range.span(5, 6)) == [gap]
+
+  chat.load(Page { range: gap, revision: 1, entries: [] })
+  expect chat.gaps(Range.span(5, 6)).is_empty()
+}

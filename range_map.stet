@@ -48,6 +48,11 @@ pub fn RangeMap.runs(self, range: Range<K>) -> List<Run<K, T>> {
   runs
 }
 
+// The parts of a range that have this value.
+pub fn RangeMap.ranges_with(self, range: Range<K>, value: T) -> List<Range<K>> {
+  @runs(range).filter(run => run.value == value).map(run => run.range)
+}
+
 // The run from an edge up to the next change.
 pub fn RangeMap.run_above(self, low: Edge<K>) -> Run<K, T> {
   change = first_in(@changes, Range { low: just_above(low), high: :end })

@@ -1,6 +1,6 @@
 // Compares the map with a model that keeps a separate record for each key.
 
-import partmap { Lookup, Page, PartialMap }
+import partmap { Lookup, Page, PartialMap, Range, View }
 import ../cells { CellRange, cell_count }
 
 // With so few, pages often tie or arrive out of order.
@@ -46,11 +46,37 @@ fn expect_same_keys(map: PartialMap<Int, Int>, model: [Cell]) {
   }
 }
 
-test "the map agrees with the model after every step" (steps: List<Step>) {
+// The longest stretches of these keys that are complete, or that aren't.
+fn stretches(model: [Cell], keys: [Int], is_complete: Bool) -> List<Range<Int>> {
+  var ranges = List<Range<Int>>()
+  for run in keys.chunks_by(key => model[key].is_complete) {
+    if model[run[0]].is_complete == is_complete {
+      ranges.push(CellRange { one: run[0], other: run[run.size - 1] + 1 }.range())
+    }
+  }
+
+  ranges
+}
+
+fn expect_same_ranges(map: PartialMap<Int, Int>, model: [Cell]) {
+  for low in 0..=cell_count {
+    for high in low..=cell_count {
+      cells = CellRange { one: low, other: high }
+      entries = cells.list().filter_map(key => model[key].value.map(value => (key, value)))
+      gaps = stretches(model, cells.list(), false)
+      expect map.query(cells.range()) == View { entries, gaps }
+      expect map.complete_ranges(cells.range()) == stretches(model, cells.list(), true)
+    }
+  }
+}
+
+test "the map agrees with the model" (steps: List<Step>) {
   var map = PartialMap<Int, Int>.new(), model = List.filled(cell_count, Cell {})
   for number, step in steps {
     apply_to_map(edit map, step, number)
     apply_to_model(edit model, step, number)
     expect_same_keys(map, model)
   }
+
+  expect_same_ranges(map, model)
 }
