@@ -6,7 +6,7 @@ pub module
 import sorted { SortedMap }
 import ./range as ranges
 import ./range_map { RangeMap }
-import ./slices { entries_in, remove_in }
+import ./slices { entries_in, first_in, last_in, remove_in }
 
 pub type Edge<K> = ranges.Edge<K>
 pub type Range<K: Ordered + Copy> = ranges.Range<K>
@@ -34,6 +34,10 @@ pub type Lookup<V> = present(V) | absent | unknown
 // The entries that the map has in a range, and the parts of that range that it can't vouch for.
 // Both are in ascending order.
 pub data View<K: Ordered + Copy, V> { entries: List<(K, V)>, gaps: List<Range<K>> }
+
+// What comes first on one side of an edge. `nothing` means that the source is known to have no more
+// entries on that side.
+pub type Neighbor<K: Ordered + Copy, V> = entry(K, V) | gap(Range<K>) | nothing
 
 pub type PartialMap<K: Key + Ordered + Copy + Owned, V: Copy + Owned> {
   entries: SortedMap<K, V>,
@@ -85,6 +89,32 @@ pub fn PartialMap.gaps(self, range: Range<K>) -> List<Range<K>> {
 // The parts of a range that aren't gaps, in ascending order. No two of them touch.
 pub fn PartialMap.complete_ranges(self, range: Range<K>) -> List<Range<K>> {
   @complete.ranges_with(range, true)
+}
+
+// The first entry above an edge, as in `next(:after(key))`, unless a gap comes before it.
+pub fn PartialMap.next(self, edge: Edge<K>) -> Neighbor<K, V> {
+  var low = copy edge
+  while low is not :end {
+    run = @complete.run_above(low)
+    if not run.value { return :gap(run.range) }
+    if first_in(@entries, run.range) is some(entry) { return :entry(entry.key, entry.value) }
+    low = run.range.high
+  }
+
+  :nothing
+}
+
+// The last entry below an edge, as in `previous(:before(key))`, unless a gap comes after it.
+pub fn PartialMap.previous(self, edge: Edge<K>) -> Neighbor<K, V> {
+  var high = copy edge
+  while high is not :start {
+    run = @complete.run_below(high)
+    if not run.value { return :gap(run.range) }
+    if last_in(@entries, run.range) is some(entry) { return :entry(entry.key, entry.value) }
+    high = run.range.low
+  }
+
+  :nothing
 }
 
 // Replaces what the map has in the page's range, except where it remembers a newer revision.

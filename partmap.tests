@@ -97,3 +97,29 @@ test "ranges of whole numbers that only have neighboring keys don't touch" {
   chat.load(Page { range: gap, revision: 1, entries: [] })
   expect chat.gaps(Range.span(5, 6)).is_empty()
 }
+
+test "the next and previous entries stop at a gap" {
+  var chat = Chat.new()
+  expect chat.next(:start) == :gap(Range.everything())
+
+  chat.load(page(10, 20, 1, [(12, "a")]))
+  chat.load(page(30, 40, 1, [(35, "b")]))
+  expect chat.next(:before(12)) == :entry(12, "a")
+  expect chat.next(:after(12)) == :gap(Range.span(20, 30))
+  expect chat.previous(:before(35)) == :gap(Range.span(20, 30))
+  expect chat.next(:before(25)) == :gap(Range.span(25, 30))
+
+  chat.load(page(20, 30, 2, []))
+  expect chat.next(:after(12)) == :entry(35, "b")
+  expect chat.previous(:before(35)) == :entry(12, "a")
+}
+
+test "there's nothing more only once a page has reached the end" {
+  var chat = Chat.new()
+  chat.load(page(10, 20, 1, [(12, "a")]))
+  rest = Range<Int>.between(:before(20), :end)
+  expect chat.next(:after(12)) == :gap(rest)
+
+  chat.load(Page { range: rest, revision: 1, entries: [] })
+  expect chat.next(:after(12)) == :nothing and chat.previous(:end) == :entry(12, "a")
+}

@@ -60,6 +60,13 @@ pub fn RangeMap.run_above(self, low: Edge<K>) -> Run<K, T> {
   Run { range: Range { low, high }, value: @value_above(low) }
 }
 
+// The run from an edge down to the previous change.
+pub fn RangeMap.run_below(self, high: Edge<K>) -> Run<K, T> {
+  change = last_in(@changes, Range { low: :start, high: just_below(high) })
+  low = if change is some(found) { edge_at(found.key) } else { :start }
+  Run { range: Range { low, high }, value: @value_below(high) }
+}
+
 fn RangeMap.value_above(self, edge: Edge<K>) -> T {
   last_in(@changes, Range { low: :start, high: just_above(edge) })?.value else @initial
 }

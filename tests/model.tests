@@ -1,7 +1,7 @@
 // Compares the map with a model that keeps a separate record for each key.
 
-import partmap { Lookup, Page, PartialMap, Range, View }
-import ../cells { CellRange, cell_count }
+import partmap { Lookup, Neighbor, Page, PartialMap, Range, View }
+import ../cells { CellRange, cell_count, edge_at_cell }
 
 // With so few, pages often tie or arrive out of order.
 type Revision = Int where 0 <= it <= 3
@@ -70,12 +70,35 @@ fn expect_same_ranges(map: PartialMap<Int, Int>, model: [Cell]) {
   }
 }
 
+// What's met first when these keys are visited in order.
+fn first_met(model: [Cell], keys: [Int]) -> Neighbor<Int, Int> {
+  for index, key in keys {
+    if not model[key].is_complete {
+      gap = keys[index..].chunks_by(other => model[other].is_complete)[0].sorted()
+      return :gap(CellRange { one: gap[0], other: gap[gap.size - 1] + 1 }.range())
+    }
+
+    if model[key].value is some(value) { return :entry(key, value) }
+  }
+
+  :nothing
+}
+
+fn expect_same_neighbors(map: PartialMap<Int, Int>, model: [Cell]) {
+  keys = List.filled_by(cell_count, key => key)
+  for border in 0..=cell_count {
+    expect map.next(edge_at_cell(border)) == first_met(model, keys[border..])
+    expect map.previous(edge_at_cell(border)) == first_met(model, keys[..border].reversed())
+  }
+}
+
 test "the map agrees with the model" (steps: List<Step>) {
   var map = PartialMap<Int, Int>.new(), model = List.filled(cell_count, Cell {})
   for number, step in steps {
     apply_to_map(edit map, step, number)
     apply_to_model(edit model, step, number)
     expect_same_keys(map, model)
+    expect_same_neighbors(map, model)
   }
 
   expect_same_ranges(map, model)
