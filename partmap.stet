@@ -135,6 +135,14 @@ pub fn PartialMap.load(edit self, take page: Page<K, V>) fails BadPage {
   }
 }
 
+// Drops all that the map has in a range, to save memory. That includes its revisions, so a page of
+// any age can then be loaded there.
+pub fn PartialMap.forget(edit self, range: Range<K>) {
+  remove_in(edit @entries, range)
+  @revisions.set(range, none)
+  @complete.set(range, false)
+}
+
 // An entry outside the range would have no revision to protect it, and a repeated key has no one
 // value.
 fn check_entries<K: Key + Ordered + Copy + Owned, V>(page: Page<K, V>) fails BadPage {

@@ -123,3 +123,23 @@ test "there's nothing more only once a page has reached the end" {
   chat.load(Page { range: rest, revision: 1, entries: [] })
   expect chat.next(:after(12)) == :nothing and chat.previous(:end) == :entry(12, "a")
 }
+
+test "a forgotten range is unknown, and takes a page of any age" {
+  var chat = Chat.new()
+  chat.load(page(0, 30, 5, [(5, "a"), (15, "b"), (25, "c")]))
+  chat.forget(Range.span(10, 20))
+  expect chat.get(15) == :unknown and chat.get(16) == :unknown and chat.size() == 2
+  expect chat.next(:after(5)) == :gap(Range.span(10, 20))
+
+  chat.load(page(0, 30, 1, [(6, "deleted"), (15, "old")]))
+  expect chat.query(Range.span(0, 30)).entries == [(5, "a"), (15, "old"), (25, "c")]
+}
+
+test "forgetting everything leaves nothing behind" {
+  var chat = Chat.new()
+  for n in 0..1000 { chat.load(page(n * 10, n * 10 + 5, n, [(n * 10, "a")])) }
+  chat.forget(Range.everything())
+  expect chat.size() == 0
+  expect chat.revisions.runs(Range.everything()).size == 1
+  expect chat.complete.runs(Range.everything()).size == 1
+}

@@ -6,7 +6,7 @@ import ../cells { CellRange, cell_count, edge_at_cell }
 // With so few, pages often tie or arrive out of order.
 type Revision = Int where 0 <= it <= 3
 
-type Step = load(CellRange, Revision, [Bool; cell_count])
+type Step = load(CellRange, Revision, [Bool; cell_count]) | forget(CellRange)
 
 data Cell { value: Int? = none, revision: Int? = none, is_complete: Bool = false }
 
@@ -25,6 +25,7 @@ fn apply_to_map(edit map: PartialMap<Int, Int>, step: Step, number: Int) {
       entries = cells.list().filter(key => has_entry[key]).map(key => (key, number))
       map.load(Page { range: cells.range(), revision, entries })
     }
+    :forget(cells) => map.forget(cells.range())
   }
 }
 
@@ -35,6 +36,7 @@ fn apply_to_model(edit model: [Cell], step: Step, number: Int) {
       value: Int? = if has_entry[key] { number } else { none }
       model[key] = Cell { value, revision, is_complete: true }
     }
+    :forget(cells) => for key in cells.list() { model[key] = Cell {} }
   }
 }
 
