@@ -28,11 +28,12 @@ BadPage is Shown {
   }
 }
 
-// What the map knows about one key.
-pub type Lookup<V> = present(V) | absent | unknown
+// What the map knows about one key. `stale` holds the last value of a key that's marked for
+// reloading, which may since have been changed or deleted.
+pub type Lookup<V> = present(V) | absent | unknown | stale(V)
 
 // The entries that the map has in a range, and the parts of that range that it can't vouch for.
-// Both are in ascending order.
+// Both are in ascending order. An entry that lies in a gap is stale.
 pub data View<K: Ordered + Copy, V> { entries: List<(K, V)>, gaps: List<Range<K>> }
 
 // What comes first on one side of an edge. `nothing` means that the source is known to have no more
@@ -64,8 +65,9 @@ pub fn PartialMap.new() -> PartialMap<K, V> {
 pub fn PartialMap.size(self) -> Int { @entries.size }
 
 pub fn PartialMap.get(self, key: K) -> Lookup<V> {
-  if not @complete.get(key) { return :unknown }
-  if @entries.get(key) is some(value) { :present(value) } else { :absent }
+  is_complete = @complete.get(key)
+  value = @entries.get(key) else return if is_complete { :absent } else { :unknown }
+  if is_complete { :present(value) } else { :stale(value) }
 }
 
 // The revision that's remembered for a key, whether or not it has an entry. An older page can't
@@ -141,6 +143,20 @@ pub fn PartialMap.forget(edit self, range: Range<K>) {
   remove_in(edit @entries, range)
   @revisions.set(range, none)
   @complete.set(range, false)
+}
+
+// Marks a range for reloading. It becomes a gap, but keeps its entries and its revisions.
+pub fn PartialMap.mark_stale(edit self, range: Range<K>) { @complete.set(range, false) }
+
+// Marks a range for reloading because the source changed it at this revision. Unlike `mark_stale`,
+// it keeps a page that was already on its way from clearing the mark, and it spares any part that
+// already has the change.
+pub fn PartialMap.mark_changed(edit self, range: Range<K>, revision: Int) {
+  for run in @revisions.runs(range) {
+    if run.value is some(remembered) and remembered >= revision { continue }
+    @revisions.set(run.range, revision)
+    @complete.set(run.range, false)
+  }
 }
 
 // An entry outside the range would have no revision to protect it, and a repeated key has no one

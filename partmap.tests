@@ -143,3 +143,36 @@ test "forgetting everything leaves nothing behind" {
   expect chat.revisions.runs(Range.everything()).size == 1
   expect chat.complete.runs(Range.everything()).size == 1
 }
+
+test "a marked range is a gap that keeps its entries" {
+  var chat = Chat.new()
+  chat.load(page(0, 30, 5, [(5, "a"), (15, "b"), (25, "c")]))
+  chat.mark_stale(Range.span(10, 20))
+  expect chat.get(15) == :stale("b") and chat.get(16) == :unknown
+  expect chat.next(:after(5)) == :gap(Range.span(10, 20))
+  expect chat.query(Range.span(8, 22)) == View { entries: [(15, "b")], gaps: [Range.span(10, 20)] }
+}
+
+test "only a page that isn't older clears a mark" {
+  var chat = Chat.new()
+  chat.load(page(10, 20, 5, [(15, "b")]))
+  chat.mark_stale(Range.everything())
+  chat.load(page(10, 20, 4, [(15, "old"), (16, "deleted")]))
+  expect chat.get(15) == :stale("b") and chat.get(16) == :unknown
+
+  chat.load(page(10, 20, 5, [(15, "b")]))
+  expect chat.get(15) == :present("b") and chat.get(16) == :absent
+}
+
+test "a page from before a change can't clear its mark" {
+  var chat = Chat.new()
+  chat.load(page(0, 10, 5, [(5, "a")]))
+  chat.load(page(10, 20, 7, [(15, "b")]))
+  chat.mark_changed(Range.span(0, 30), 7)
+  chat.load(page(0, 30, 6, [(5, "late"), (25, "late")]))
+  expect chat.query(Range.span(0, 30))
+    == View { entries: [(5, "a"), (15, "b")], gaps: [Range.span(0, 10), Range.span(20, 30)] }
+
+  chat.load(page(0, 30, 7, [(15, "b")]))
+  expect chat.query(Range.span(0, 30)) == View { entries: [(15, "b")], gaps: [] }
+}

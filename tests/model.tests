@@ -6,7 +6,11 @@ import ../cells { CellRange, cell_count, edge_at_cell }
 // With so few, pages often tie or arrive out of order.
 type Revision = Int where 0 <= it <= 3
 
-type Step = load(CellRange, Revision, [Bool; cell_count]) | forget(CellRange)
+type Step =
+  | load(CellRange, Revision, [Bool; cell_count])
+  | forget(CellRange)
+  | mark_stale(CellRange)
+  | mark_changed(CellRange, Revision)
 
 data Cell { value: Int? = none, revision: Int? = none, is_complete: Bool = false }
 
@@ -14,7 +18,8 @@ fn Cell.lookup(self) -> Lookup<Int> {
   match (@value, @is_complete) {
     (some(value), true) => :present(value)
     (none, true) => :absent
-    (_, false) => :unknown
+    (some(value), false) => :stale(value)
+    (none, false) => :unknown
   }
 }
 
@@ -26,6 +31,8 @@ fn apply_to_map(edit map: PartialMap<Int, Int>, step: Step, number: Int) {
       map.load(Page { range: cells.range(), revision, entries })
     }
     :forget(cells) => map.forget(cells.range())
+    :mark_stale(cells) => map.mark_stale(cells.range())
+    :mark_changed(cells, revision) => map.mark_changed(cells.range(), revision)
   }
 }
 
@@ -37,6 +44,13 @@ fn apply_to_model(edit model: [Cell], step: Step, number: Int) {
       model[key] = Cell { value, revision, is_complete: true }
     }
     :forget(cells) => for key in cells.list() { model[key] = Cell {} }
+    :mark_stale(cells) => for key in cells.list() { model[key].is_complete = false }
+    :mark_changed(cells, revision) => for key in cells.list() {
+      has_change = model[key].revision is some(remembered) and revision <= remembered
+      if not has_change {
+        model[key] = Cell { ..model[key], revision, is_complete: false }
+      }
+    }
   }
 }
 
