@@ -1,0 +1,93 @@
+// Runs each operation on a map of a million entries, checks the answers and prints the times.
+
+import partmap { Edge, Page, PartialMap, Range }
+import random
+
+const entry_count = 1_000_000
+const page_size = 50
+const page_count = entry_count / page_size
+const page_width = page_size * 2  // Only the even keys have entries.
+
+data WrongAnswer { step: Text }
+
+fn page_at(index: Int, revision: Int) -> Page<Int, Int> {
+  first = index * page_width
+  entries = List.filled_by(page_size, i => (first + i * 2, revision))
+  Page { range: Range.span(first, first + page_width), revision, entries }
+}
+
+fn time_step<E>(step: Str, is_right: fn() -> Bool fails E) {
+  start = Clock.monotonic()
+  if not is_right() { fail WrongAnswer { step } }
+  Console.print("{step}: {(Clock.monotonic() - start).ms()} ms")
+}
+
+fn main() {
+  var map = PartialMap<Int, Int>.new(), rng = random.new(1)
+  var order = List.filled_by(page_count, index => index)
+  rng.shuffle(edit order)
+  loaded = Range.span(0, page_count * page_width)
+
+  time_step("load 20,000 pages in random order, each with its own revision", () => {
+    for index in order { map.load(page_at(index, index)) }
+    map.size() == entry_count and map.complete_ranges(Range.everything()) == [loaded]
+  })
+
+  time_step("look up 2,000,000 keys", () => {
+    var present = 0
+    for key in 0..entry_count * 2 {
+      if map.get(key) is :present(_) { present += 1 }
+    }
+
+    present == entry_count
+  })
+
+  time_step("step through every entry", () => {
+    var edge: Edge<Int> = :before(0), seen = 0
+    while map.next(edge) is :entry(key, _) {
+      edge = :after(key)
+      seen += 1
+    }
+
+    seen == entry_count
+  })
+
+  time_step("query everything", () => map.query(loaded).entries.size == entry_count)
+
+  time_step("mark and reload every page", () => {
+    for index in order {
+      page = page_at(index, page_count + index)
+      map.mark_changed(page.range, page.revision)
+      map.load(page)
+    }
+
+    map.size() == entry_count and map.gaps(loaded).is_empty()
+  })
+
+  time_step("delete every entry, one at a time", () => {
+    for index in order {
+      for (key, _) in page_at(index, 0).entries {
+        map.load(Page { range: Range.only(key), revision: page_count * 2, entries: [] })
+      }
+    }
+
+    map.size() == 0
+  })
+
+  time_step("load an older page over the 1,000,000 deletions", () => {
+    entries = List.filled_by(entry_count, i => (i * 2, 0))
+    map.load(Page { range: loaded, revision: page_count * 2 - 1, entries })
+    map.size() == 0
+  })
+
+  time_step("load a newer page of 1,000,000 entries", () => {
+    entries = List.filled_by(entry_count, i => (i * 2, 0))
+    map.load(Page { range: loaded, revision: page_count * 2, entries })
+    map.size() == entry_count
+  })
+
+  time_step("forget everything", () => {
+    map.forget(Range.everything())
+    map.size() == 0 and map.gaps(loaded) == [loaded]
+  })
+}
