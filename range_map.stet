@@ -13,17 +13,26 @@ pub type RangeMap<K: Key + Ordered + Copy + Owned, T: Plain + Equal> {
   initial: T,
   changes: SortedMap<Position<K>, T>,
 }
+  claim @changes.is_valid()
 
 // A range whose keys all have one value.
 pub data Run<K: Ordered + Copy, T> { range: Range<K>, value: T }
 
 // Gives every key the same value.
-pub fn RangeMap.new(initial: T) -> RangeMap<K, T> { RangeMap { initial, changes: SortedMap.new() } }
+pub fn RangeMap.new(initial: T) -> RangeMap<K, T> {
+  claim every key: K { result.get(key) == initial }
+
+  RangeMap { initial, changes: SortedMap.new() }
+}
 
 pub fn RangeMap.get(self, key: K) -> T { @value_above(:before(key)) }
 
 // Gives every key in the range this value.
 pub fn RangeMap.set(edit self, range: Range<K>, value: T) {
+  claim every key: K {
+    @get(key) == if range.has(key) { value } else { (old self).get(key) }
+  }
+
   if range.is_empty() { return }
 
   below = @value_below(range.low)
@@ -37,8 +46,33 @@ pub fn RangeMap.set(edit self, range: Range<K>, value: T) {
 
 // Splits a range wherever the value changes. The runs are in ascending order, and none is empty.
 pub fn RangeMap.runs(self, range: Range<K>) -> List<Run<K, T>> {
+  claim every run in result {
+    every key: K {
+      if run.range.has(key) { range.has(key) and @get(key) == run.value }
+    }
+  }
+
+  claim every key: K {
+    if range.has(key) {
+      any run in result { run.range.has(key) }
+    }
+  }
+
   var runs = List<Run<K, T>>(), low = copy range.low
   while low.is_below(range.high) {
+    invariant not low.is_below(range.low)
+    invariant every run in runs {
+      every key: K {
+        if run.range.has(key) { range.has(key) and @get(key) == run.value }
+      }
+    }
+
+    invariant every key: K {
+      if range.has(key) and not low.is_below_key(key) {
+        any run in runs { run.range.has(key) }
+      }
+    }
+
     run = @run_above(low)
     high = if range.high.is_below(run.range.high) { range.high } else { run.range.high }
     runs.push(Run { range: Range { low, high }, value: run.value })
@@ -50,11 +84,20 @@ pub fn RangeMap.runs(self, range: Range<K>) -> List<Run<K, T>> {
 
 // The parts of a range that have this value.
 pub fn RangeMap.ranges_with(self, range: Range<K>, value: T) -> List<Range<K>> {
+  claim every key: K {
+    (any part in result { part.has(key) }) == (range.has(key) and @get(key) == value)
+  }
+
   @runs(range).filter(run => run.value == value).map(run => run.range)
 }
 
 // The run from an edge up to the next change.
 pub fn RangeMap.run_above(self, low: Edge<K>) -> Run<K, T> {
+  claim result.range.low == low and (low is :end or low.is_below(result.range.high))
+  claim every key: K {
+    if result.range.has(key) { @get(key) == result.value }
+  }
+
   change = first_in(@changes, Range { low: just_above(low), high: :end })
   high = if change is some(found) { edge_at(found.key) } else { :end }
   Run { range: Range { low, high }, value: @value_above(low) }
@@ -62,6 +105,11 @@ pub fn RangeMap.run_above(self, low: Edge<K>) -> Run<K, T> {
 
 // The run from an edge down to the previous change.
 pub fn RangeMap.run_below(self, high: Edge<K>) -> Run<K, T> {
+  claim result.range.high == high and (high is :start or result.range.low.is_below(high))
+  claim every key: K {
+    if result.range.has(key) { @get(key) == result.value }
+  }
+
   change = last_in(@changes, Range { low: :start, high: just_below(high) })
   low = if change is some(found) { edge_at(found.key) } else { :start }
   Run { range: Range { low, high }, value: @value_below(high) }

@@ -1,6 +1,6 @@
 // Reads and removes the part of a SortedMap that lies in a Range.
 
-import sorted { Entry, Iter, SortedMap }
+import sorted { Entry, Iter, SortedMap, has_entry }
 import ./range { Range }
 
 // The entries in a range, in ascending order.
@@ -9,6 +9,20 @@ pub fn entries_in<K: Key + Ordered + Copy, V>(
   range: Range<K>,
 ) -> Iter<K, V>? {
   from map
+  claim if map.is_valid() and result is some(found) {
+    found.is_valid()
+      and not found.is_reversed()
+      and (every entry in found.entries() {
+        range.has(entry.key) and has_entry(map.entries(), entry)
+      })
+      and every entry in map.entries() {
+        if range.has(entry.key) { has_entry(found.entries(), entry) }
+      }
+  }
+
+  claim if result is none {
+    every key: K { not range.has(key) }
+  }
 
   rest = match range.low {
     :start => map.iter()
@@ -30,6 +44,17 @@ pub fn first_in<K: Key + Ordered + Copy, V>(
   range: Range<K>,
 ) -> read Entry<K, V>? {
   from map
+  claim if map.is_valid() and result is some(first) {
+    range.has(first.key) and identical(map.value_of(first.key), some(first.value))
+  }
+
+  claim if map.is_valid() {
+    every key: K {
+      if map.value_of(key) is not none and range.has(key) {
+        result is some(first) and first.key <= key
+      }
+    }
+  }
 
   var entries = try entries_in(map, range)
   entries.next()
@@ -40,6 +65,17 @@ pub fn last_in<K: Key + Ordered + Copy, V>(
   range: Range<K>,
 ) -> read Entry<K, V>? {
   from map
+  claim if map.is_valid() and result is some(last) {
+    range.has(last.key) and identical(map.value_of(last.key), some(last.value))
+  }
+
+  claim if map.is_valid() {
+    every key: K {
+      if map.value_of(key) is not none and range.has(key) {
+        result is some(last) and key <= last.key
+      }
+    }
+  }
 
   var entries = (try entries_in(map, range)).descending()
   entries.next()
@@ -47,7 +83,40 @@ pub fn last_in<K: Key + Ordered + Copy, V>(
 
 // SortedMap's own remove_range takes time for the whole map, however little it removes.
 pub fn remove_in<K: Key + Ordered + Copy + Owned, V>(edit map: SortedMap<K, V>, range: Range<K>) {
+  claim if (old map).is_valid() {
+    map.is_valid() and every key: K {
+      if range.has(key) {
+        map.value_of(key) is none
+      } else {
+        identical(map.value_of(key), (old map).value_of(key))
+      }
+    }
+  }
+
   entries = entries_in(map, range) else return
   keys: List<K> = entries.descending().map((key, _) => key)
-  for key in keys { _ = map.remove(key) }
+  prove if map.is_valid() {
+    every key in keys { range.has(key) }
+  }
+
+  prove if map.is_valid() {
+    every key: K {
+      if range.has(key) and map.value_of(key) is not none { keys.has(key) }
+    }
+  }
+
+  for index, key in keys {
+    invariant if (old map).is_valid() { map.is_valid() }
+    invariant if (old map).is_valid() {
+      every other: K {
+        if keys[..index].has(other) {
+          map.value_of(other) is none
+        } else {
+          identical(map.value_of(other), (old map).value_of(other))
+        }
+      }
+    }
+
+    _ = map.remove(key)
+  }
 }
