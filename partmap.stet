@@ -51,9 +51,14 @@ pub type PartialMap<K: Key + Ordered + Copy + Owned, V: Copy + Owned> {
   // of touching pages are one run.
   complete: RangeMap<K, Bool>,
 }
+  claim @entries.is_valid()
 
 // Returns a map in which every key is unknown.
 pub fn PartialMap.new() -> PartialMap<K, V> {
+  claim every key: K {
+    result.get(key) is :unknown and result.revision_of(key) is none
+  }
+
   PartialMap {
     entries: SortedMap.new(),
     revisions: RangeMap.new(none),
@@ -121,10 +126,49 @@ pub fn PartialMap.previous(self, edge: Edge<K>) -> Neighbor<K, V> {
 
 // Replaces what the map has in the page's range, except where it remembers a newer revision.
 pub fn PartialMap.load(edit self, take page: Page<K, V>) fails BadPage {
+  spec given = old page
+
+  claim succeeds == is_well_formed(given)
+  claim if fails { identical(self, old self) }
+
+  // An older page changes nothing, and nor does any page outside its range.
+  claim every key: K {
+    if not (old self).accepts(given, key) { @agrees_with(old self, key) }
+  }
+
+  // Everywhere else, the map now has just the page's entries.
+  claim if succeeds {
+    every key: K {
+      if (old self).accepts(given, key) {
+        @revision_of(key) == given.revision and (given.has_entry(key) or @get(key) is :absent)
+      }
+    }
+  }
+
+  claim if succeeds {
+    every entry in given.entries {
+      if (old self).accepts(given, entry.0) {
+        @get(entry.0) is :present(value) and identical(value, entry.1)
+      }
+    }
+  }
+
   check_entries(page)
 
   Page { range, revision, entries } = take page
-  for run in @revisions.runs(range) {
+  runs = @revisions.runs(range)
+  for index, run in runs {
+    invariant @entries.is_valid()
+    invariant every key: K {
+      if (old self).accepts(given, key) and any done in runs[..index] { done.range.has(key) } {
+        @revisions.get(key) == revision and @complete.get(key) and @entries.value_of(key) is none
+      } else {
+        @revisions.get(key) == (old @revisions).get(key)
+          and @complete.get(key) == (old @complete).get(key)
+          and identical(@entries.value_of(key), (old @entries).value_of(key))
+      }
+    }
+
     if run.value is some(remembered) and remembered > revision { continue }
     remove_in(edit @entries, run.range)
     @revisions.set(run.range, revision)
@@ -132,7 +176,19 @@ pub fn PartialMap.load(edit self, take page: Page<K, V>) fails BadPage {
   }
 
   // Any key of the page that has another revision now has a newer one.
-  for (key, value) in take entries {
+  spec cleared = @entries
+  for index, (key, value) in take entries {
+    invariant @entries.is_valid()
+    invariant every entry in given.entries[..index] {
+      if (old self).accepts(given, entry.0) { identical(@entries.value_of(entry.0), some(entry.1)) }
+    }
+
+    invariant every other: K {
+      if not ((old self).accepts(given, other) and given.has_entry(other)) {
+        identical(@entries.value_of(other), cleared.value_of(other))
+      }
+    }
+
     if @revisions.get(key) == revision { _ = @entries.put(key, value) }
   }
 }
@@ -140,19 +196,56 @@ pub fn PartialMap.load(edit self, take page: Page<K, V>) fails BadPage {
 // Drops all that the map has in a range, to save memory. That includes its revisions, so a page of
 // any age can then be loaded there.
 pub fn PartialMap.forget(edit self, range: Range<K>) {
+  claim every key: K {
+    if range.has(key) {
+      @get(key) is :unknown and @revision_of(key) is none
+    } else {
+      @agrees_with(old self, key)
+    }
+  }
+
   remove_in(edit @entries, range)
   @revisions.set(range, none)
   @complete.set(range, false)
 }
 
 // Marks a range for reloading. It becomes a gap, but keeps its entries and its revisions.
-pub fn PartialMap.mark_stale(edit self, range: Range<K>) { @complete.set(range, false) }
+pub fn PartialMap.mark_stale(edit self, range: Range<K>) {
+  claim every key: K {
+    if range.has(key) {
+      is_marked((old self).get(key), @get(key)) and @revision_of(key) == (old self).revision_of(key)
+    } else {
+      @agrees_with(old self, key)
+    }
+  }
+
+  @complete.set(range, false)
+}
 
 // Marks a range for reloading because the source changed it at this revision. Unlike `mark_stale`,
 // it keeps a page that was already on its way from clearing the mark, and it spares any part that
 // already has the change.
 pub fn PartialMap.mark_changed(edit self, range: Range<K>, revision: Int) {
-  for run in @revisions.runs(range) {
+  claim every key: K {
+    if range.has(key) and not ((old self).revision_of(key) is some(known) and known >= revision) {
+      is_marked((old self).get(key), @get(key)) and @revision_of(key) == revision
+    } else {
+      @agrees_with(old self, key)
+    }
+  }
+
+  runs = @revisions.runs(range)
+  for index, run in runs {
+    invariant every key: K {
+      if not ((old @revisions).get(key) is some(known) and known >= revision)
+          and any done in runs[..index] { done.range.has(key) } {
+        @revisions.get(key) == revision and not @complete.get(key)
+      } else {
+        @revisions.get(key) == (old @revisions).get(key)
+          and @complete.get(key) == (old @complete).get(key)
+      }
+    }
+
     if run.value is some(remembered) and remembered >= revision { continue }
     @revisions.set(run.range, revision)
     @complete.set(run.range, false)
@@ -162,10 +255,46 @@ pub fn PartialMap.mark_changed(edit self, range: Range<K>, revision: Int) {
 // An entry outside the range would have no revision to protect it, and a repeated key has no one
 // value.
 fn check_entries<K: Key + Ordered + Copy + Owned, V>(page: Page<K, V>) fails BadPage {
+  claim succeeds == is_well_formed(page)
+
   var seen = Set<K>()
   for index, (key, _) in page.entries {
+    invariant every key_seen in seen {
+      any j in 0..index { page.entries[j].0 == key_seen }
+    }
+
     if not page.range.has(key) { fail :outside_range(index) }
     if seen.has(key) { fail :repeated_key(index) }
     seen.add(key)
+  }
+}
+
+// The claims above are written in terms of these definitions, which are never compiled.
+
+// Whether each entry is in the page's range, and has a key of its own.
+pub spec fn is_well_formed<K: Ordered + Copy, V>(page: Page<K, V>) -> Bool {
+  every i, entry in page.entries {
+    page.range.has(entry.0) and every j in 0..i { page.entries[j].0 != entry.0 }
+  }
+}
+
+pub spec fn Page.has_entry(self, key: K) -> Bool {
+  any entry in @entries { entry.0 == key }
+}
+
+// Whether a page covers a key, and isn't older than what's remembered of it.
+pub spec fn PartialMap.accepts(self, page: Page<K, V>, key: K) -> Bool {
+  page.range.has(key) and (@revision_of(key) else page.revision) <= page.revision
+}
+
+pub spec fn PartialMap.agrees_with(self, other: PartialMap<K, V>, key: K) -> Bool {
+  identical(@get(key), other.get(key)) and @revision_of(key) == other.revision_of(key)
+}
+
+// Whether a key has kept any value that it had, but is no longer vouched for.
+pub spec fn is_marked<V>(before: Lookup<V>, after: Lookup<V>) -> Bool {
+  match before {
+    :present(value) | :stale(value) => after is :stale(kept) and identical(kept, value)
+    :absent | :unknown => after is :unknown
   }
 }
