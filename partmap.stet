@@ -6,7 +6,7 @@ pub module
 import sorted { SortedMap }
 import ./range as ranges
 import ./range_map { RangeMap }
-import ./slices { entries_in, first_in, last_in, remove_in }
+import ./slices { first_in, last_in, pairs_in, remove_in }
 
 pub type Edge<K> = ranges.Edge<K>
 pub type Range<K: Ordered + Copy> = ranges.Range<K>
@@ -80,28 +80,56 @@ pub fn PartialMap.get(self, key: K) -> Lookup<V> {
 pub fn PartialMap.revision_of(self, key: K) -> Int? { @revisions.get(key) }
 
 pub fn PartialMap.query(self, range: Range<K>) -> View<K, V> {
-  var entries = List<(K, V)>()
-  if entries_in(@entries, range) is some(found) {
-    for entry in found { entries.push((entry.key, entry.value)) }
+  claim every (key, value) in result.entries {
+    range.has(key) and identical(@get(key).held(), some(value))
   }
 
-  View { entries, gaps: @gaps(range) }
+  claim every key: K {
+    if range.has(key) and @get(key).held() is not none {
+      any entry in result.entries { entry.0 == key }
+    }
+  }
+
+  claim every j in 0..result.entries.size {
+    every i in 0..j { result.entries[i].0 < result.entries[j].0 }
+  }
+
+  claim result.gaps == @gaps(range)
+
+  View { entries: pairs_in(@entries, range), gaps: @gaps(range) }
 }
 
 // The parts of a range that are still to be fetched, in ascending order. No two of them touch.
 pub fn PartialMap.gaps(self, range: Range<K>) -> List<Range<K>> {
+  claim every key: K {
+    (any gap in result { gap.has(key) }) == (range.has(key) and not @get(key).is_known())
+  }
+
   @complete.ranges_with(range, false)
 }
 
 // The parts of a range that aren't gaps, in ascending order. No two of them touch.
 pub fn PartialMap.complete_ranges(self, range: Range<K>) -> List<Range<K>> {
+  claim every key: K {
+    (any part in result { part.has(key) }) == (range.has(key) and @get(key).is_known())
+  }
+
   @complete.ranges_with(range, true)
 }
 
 // The first entry above an edge, as in `next(:after(key))`, unless a gap comes before it.
 pub fn PartialMap.next(self, edge: Edge<K>) -> Neighbor<K, V> {
+  claim @confirms(result)
+  claim match result {
+    :entry(key, _) => edge.is_below_key(key) and @is_absent_between(edge, :before(key))
+    :gap(gap) => not gap.low.is_below(edge) and @is_absent_between(edge, gap.low)
+    :nothing => @is_absent_between(edge, :end)
+  }
+
   var low = copy edge
   while low is not :end {
+    invariant not low.is_below(edge) and @is_absent_between(edge, low)
+
     run = @complete.run_above(low)
     if not run.value { return :gap(run.range) }
     if first_in(@entries, run.range) is some(entry) { return :entry(entry.key, entry.value) }
@@ -113,8 +141,17 @@ pub fn PartialMap.next(self, edge: Edge<K>) -> Neighbor<K, V> {
 
 // The last entry below an edge, as in `previous(:before(key))`, unless a gap comes after it.
 pub fn PartialMap.previous(self, edge: Edge<K>) -> Neighbor<K, V> {
+  claim @confirms(result)
+  claim match result {
+    :entry(key, _) => not edge.is_below_key(key) and @is_absent_between(:after(key), edge)
+    :gap(gap) => not edge.is_below(gap.high) and @is_absent_between(gap.high, edge)
+    :nothing => @is_absent_between(:start, edge)
+  }
+
   var high = copy edge
   while high is not :start {
+    invariant not edge.is_below(high) and @is_absent_between(high, edge)
+
     run = @complete.run_below(high)
     if not run.value { return :gap(run.range) }
     if last_in(@entries, run.range) is some(entry) { return :entry(entry.key, entry.value) }
@@ -296,5 +333,31 @@ pub spec fn is_marked<V>(before: Lookup<V>, after: Lookup<V>) -> Bool {
   match before {
     :present(value) | :stale(value) => after is :stale(kept) and identical(kept, value)
     :absent | :unknown => after is :unknown
+  }
+}
+
+pub spec fn Lookup.is_known(self) -> Bool { self is :present(_) | :absent }
+
+pub spec fn Lookup.held(self) -> V? {
+  match self {
+    :present(value) | :stale(value) => some(value)
+    :absent | :unknown => none
+  }
+}
+
+pub spec fn PartialMap.is_absent_between(self, low: Edge<K>, high: Edge<K>) -> Bool {
+  every key: K {
+    if low.is_below_key(key) and not high.is_below_key(key) { @get(key) is :absent }
+  }
+}
+
+// Whether an entry really is present, or a gap really is one.
+pub spec fn PartialMap.confirms(self, neighbor: Neighbor<K, V>) -> Bool {
+  match neighbor {
+    :entry(key, value) => @get(key) is :present(found) and identical(found, value)
+    :gap(gap) => not gap.is_empty() and every key: K {
+      if gap.has(key) { not @get(key).is_known() }
+    }
+    :nothing => true
   }
 }

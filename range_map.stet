@@ -2,7 +2,7 @@
 
 import sorted { SortedMap }
 import ./range { Edge, Range }
-import ./slices { entries_in, first_in, last_in, remove_in }
+import ./slices { first_in, last_in, remove_in }
 
 // An edge beside a key, in a form that sorts: the key, and whether the edge is after it.
 type Position<K> = (K, Bool)

@@ -4,10 +4,7 @@ import sorted { Entry, Iter, SortedMap, has_entry }
 import ./range { Range }
 
 // The entries in a range, in ascending order.
-pub fn entries_in<K: Key + Ordered + Copy, V>(
-  map: SortedMap<K, V>,
-  range: Range<K>,
-) -> Iter<K, V>? {
+fn entries_in<K: Key + Ordered + Copy, V>(map: SortedMap<K, V>, range: Range<K>) -> Iter<K, V>? {
   from map
   claim if map.is_valid() and result is some(found) {
     found.is_valid()
@@ -37,6 +34,33 @@ pub fn entries_in<K: Key + Ordered + Copy, V>(
     :after(key) => rest.at_most(key)
     :end => rest
   }
+}
+
+// Copies of the entries in a range, in ascending order.
+pub fn pairs_in<K: Key + Ordered + Copy + Owned, V: Copy + Owned>(
+  map: SortedMap<K, V>,
+  range: Range<K>,
+) -> List<(K, V)> {
+  claim if map.is_valid() {
+    every (key, value) in result { range.has(key) and identical(map.value_of(key), some(value)) }
+  }
+
+  claim if map.is_valid() {
+    every key: K {
+      if range.has(key) and map.value_of(key) is not none {
+        any entry in result { entry.0 == key }
+      }
+    }
+  }
+
+  claim if map.is_valid() {
+    every j in 0..result.size {
+      every i in 0..j { result[i].0 < result[j].0 }
+    }
+  }
+
+  entries = entries_in(map, range) else return []
+  entries.map((key, value) => (key, value))
 }
 
 pub fn first_in<K: Key + Ordered + Copy, V>(
