@@ -105,6 +105,8 @@ pub fn PartialMap.gaps(self, range: Range<K>) -> List<Range<K>> {
     (any gap in result { gap.has(key) }) == (range.has(key) and not @get(key).is_known())
   }
 
+  claim ranges.are_apart(result)
+
   @complete.ranges_with(range, false)
 }
 
@@ -113,6 +115,8 @@ pub fn PartialMap.complete_ranges(self, range: Range<K>) -> List<Range<K>> {
   claim every key: K {
     (any part in result { part.has(key) }) == (range.has(key) and @get(key).is_known())
   }
+
+  claim ranges.are_apart(result)
 
   @complete.ranges_with(range, true)
 }

@@ -56,3 +56,10 @@ pub fn Range.has(self, key: K) -> Bool { @low.is_below_key(key) and not @high.is
 
 // Whether both ends are the same edge.
 pub fn Range.is_empty(self) -> Bool { @low == @high }
+
+// Whether these ranges are in ascending order, with none empty and no two touching.
+pub spec fn are_apart<K: Ordered + Copy>(ranges: [Range<K>]) -> Bool {
+  every j, later in ranges {
+    not later.is_empty() and every i in 0..j { ranges[i].high.is_below(later.low) }
+  }
+}

@@ -1,7 +1,7 @@
 // Gives every key a value, and stores only the edges at which that value changes.
 
 import sorted { SortedMap }
-import ./range { Edge, Range }
+import ./range { Edge, Range, are_apart }
 import ./slices { first_in, last_in, remove_in }
 
 // An edge beside a key, in a form that sorts: the key, and whether the edge is after it.
@@ -14,6 +14,12 @@ pub type RangeMap<K: Key + Ordered + Copy + Owned, T: Plain + Equal> {
   changes: SortedMap<Position<K>, T>,
 }
   claim @changes.is_valid()
+  claim every position: Position<K> {
+    if @changes.value_of(position) is some(value) {
+      value
+        != (last_in(@changes, Range { low: :start, high: :before(position) })?.value else @initial)
+    }
+  }
 
 // A range whose keys all have one value.
 pub data Run<K: Ordered + Copy, T> { range: Range<K>, value: T }
@@ -58,9 +64,25 @@ pub fn RangeMap.runs(self, range: Range<K>) -> List<Run<K, T>> {
     }
   }
 
+  claim every run in result { run.range.low.is_below(run.range.high) }
+  claim every j in 0..result.size {
+    every i in 0..j { result[i].precedes(result[j]) }
+  }
+
   var runs = List<Run<K, T>>(), low = copy range.low
   while low.is_below(range.high) {
     invariant not low.is_below(range.low)
+    invariant every run in runs { run.range.low.is_below(run.range.high) }
+    invariant every j in 0..runs.size {
+      every i in 0..j { runs[i].precedes(runs[j]) }
+    }
+
+    invariant every run in runs {
+      if low.is_below(range.high) {
+        run.range.high.is_below(low) or (run.range.high == low and run.value != @value_above(low))
+      }
+    }
+
     invariant every run in runs {
       every key: K {
         if run.range.has(key) { range.has(key) and @get(key) == run.value }
@@ -88,6 +110,8 @@ pub fn RangeMap.ranges_with(self, range: Range<K>, value: T) -> List<Range<K>> {
     (any part in result { part.has(key) }) == (range.has(key) and @get(key) == value)
   }
 
+  claim are_apart(result)
+
   @runs(range).filter(run => run.value == value).map(run => run.range)
 }
 
@@ -97,6 +121,9 @@ pub fn RangeMap.run_above(self, low: Edge<K>) -> Run<K, T> {
   claim every key: K {
     if result.range.has(key) { @get(key) == result.value }
   }
+
+  claim result.value == @value_above(low)
+  claim result.range.high is :end or @value_above(result.range.high) != result.value
 
   change = first_in(@changes, Range { low: just_above(low), high: :end })
   high = if change is some(found) { edge_at(found.key) } else { :end }
@@ -153,4 +180,10 @@ fn just_above<K: Copy>(edge: Edge<K>) -> Edge<Position<K>> {
     :after(key) => :after((key, true))
     :end => :end
   }
+}
+
+// Whether a run lies below another, and touches it only if their values differ.
+pub spec fn Run.precedes<K: Ordered + Copy, T: Equal>(self, later: Run<K, T>) -> Bool {
+  @range.high.is_below(later.range.low)
+    or (@range.high == later.range.low and @value != later.value)
 }
