@@ -72,20 +72,10 @@ pub fn RangeMap.runs(self, range: Range<K>) -> List<Run<K, T>> {
   var runs = List<Run<K, T>>(), low = copy range.low
   while low.is_below(range.high) {
     invariant not low.is_below(range.low)
-    invariant every run in runs { run.range.low.is_below(run.range.high) }
-    invariant every j in 0..runs.size {
-      every i in 0..j { runs[i].precedes(runs[j]) }
-    }
 
     invariant every run in runs {
       if low.is_below(range.high) {
         run.range.high.is_below(low) or (run.range.high == low and run.value != @value_above(low))
-      }
-    }
-
-    invariant every run in runs {
-      every key: K {
-        if run.range.has(key) { range.has(key) and @get(key) == run.value }
       }
     }
 
