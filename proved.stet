@@ -45,34 +45,31 @@ spec fn was_left_out(changes: [Change], key: Text) -> Bool {
   }
 }
 
-// Once a page has covered a key, older pages can't change or bring back its entry, whatever else
-// happens, unless the key is forgotten. Returns the map from just after that page was loaded.
-pub fn older_pages_do_no_harm(
-  edit map: Words,
-  page: Page<Text, Text>,
-  later: [Change],
-  key: Text,
-) -> Words {
+// Once a page has been accepted for a key, the map keeps to that page until the key is forgotten
+// or a page that isn't older covers it. Older pages can't change its entry, or give it one.
+pub fn older_pages_do_no_harm(edit map: Words, page: Page<Text, Text>, later: [Change], key: Text) {
+  spec is_accepted = (old map).accepts(page, key)
+
   claim if succeeds
-      and page.range.has(key)
+      and is_accepted
       and later.all(change => is_outranked(change, page.revision, key)) {
-    map.get(key).held() == result.get(key).held()
+    keeps_to(map, page, key)
   }
 
   map.load(page)
-  loaded = copy map
   for index, change in later {
-    invariant if page.range.has(key)
+    invariant if is_accepted
         and later[..index].all(done => is_outranked(done, page.revision, key)) {
-      map.get(key).held() == loaded.get(key).held()
-        and map.revision_of(key) is some(revision)
-        and revision >= page.revision
+      keeps_to(map, page, key) and map.revision_of(key) is some(known) and known >= page.revision
     }
 
     apply(edit map, change)
   }
+}
 
-  loaded
+spec fn keeps_to(map: Words, page: Page<Text, Text>, key: Text) -> Bool {
+  value = map.get(key).held() else return not page.has_entry(key)
+  page.entries.has((key, value))
 }
 
 spec fn is_outranked(change: Change, revision: Int, key: Text) -> Bool {
