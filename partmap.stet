@@ -3,6 +3,8 @@
 
 pub module
 
+must only panic explicitly
+
 import sorted { SortedMap }
 import ./range as ranges
 import ./range_map { RangeMap }
@@ -130,17 +132,13 @@ pub fn PartialMap.next(self, edge: Edge<K>) -> Neighbor<K, V> {
     :nothing => @is_absent_between(edge, :end)
   }
 
-  var low = copy edge
-  while low is not :end {
-    invariant not low.is_below(edge) and @is_absent_between(edge, low)
+  if edge is :end { return :nothing }
+  run = @complete.run_above(edge)
+  if not run.value { return :gap(run.range) }
+  if first_in(@entries, run.range) is some(entry) { return :entry(entry.key, entry.value) }
 
-    run = @complete.run_above(low)
-    if not run.value { return :gap(run.range) }
-    if first_in(@entries, run.range) is some(entry) { return :entry(entry.key, entry.value) }
-    low = run.range.high
-  }
-
-  :nothing
+  // Touching ranges are joined, so whatever follows a complete run is a gap.
+  if run.range.high is :end { :nothing } else { :gap(@complete.run_above(run.range.high).range) }
 }
 
 // The last entry below an edge, as in `previous(:before(key))`, unless a gap comes after it.
@@ -152,17 +150,11 @@ pub fn PartialMap.previous(self, edge: Edge<K>) -> Neighbor<K, V> {
     :nothing => @is_absent_between(:start, edge)
   }
 
-  var high = copy edge
-  while high is not :start {
-    invariant not edge.is_below(high) and @is_absent_between(high, edge)
-
-    run = @complete.run_below(high)
-    if not run.value { return :gap(run.range) }
-    if last_in(@entries, run.range) is some(entry) { return :entry(entry.key, entry.value) }
-    high = run.range.low
-  }
-
-  :nothing
+  if edge is :start { return :nothing }
+  run = @complete.run_below(edge)
+  if not run.value { return :gap(run.range) }
+  if last_in(@entries, run.range) is some(entry) { return :entry(entry.key, entry.value) }
+  if run.range.low is :start { :nothing } else { :gap(@complete.run_below(run.range.low).range) }
 }
 
 // Replaces what the map has in the page's range, except where it remembers a newer revision.

@@ -69,8 +69,12 @@ pub fn RangeMap.runs(self, range: Range<K>) -> List<Run<K, T>> {
     every i in 0..j { result[i].precedes(result[j]) }
   }
 
+  claim terminates
+
   var runs = List<Run<K, T>>(), low = copy range.low
   while low.is_below(range.high) {
+    decreases @changes.entries().count(change => low.is_below(edge_at(change.key)))
+      + Int(low.is_below(range.high))
     invariant not low.is_below(range.low)
 
     invariant every run in runs {
@@ -126,6 +130,9 @@ pub fn RangeMap.run_below(self, high: Edge<K>) -> Run<K, T> {
   claim every key: K {
     if result.range.has(key) { @get(key) == result.value }
   }
+
+  claim result.value == @value_below(high)
+  claim result.range.low is :start or @value_below(result.range.low) != result.value
 
   change = last_in(@changes, Range { low: :start, high: just_below(high) })
   low = if change is some(found) { edge_at(found.key) } else { :start }
