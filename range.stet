@@ -7,6 +7,25 @@ pub type Edge<K> = start | before(K) | after(K) | end
 // The keys that lie between two edges.
 pub data Range<K: Ordered + Copy> { low: Edge<K>, high: Edge<K> } where not high.is_below(low)
 
+// Prints as an interval, such as `[10, 20)` or `(start, 30]`.
+Range<K: Ordered + Copy + Shown> is Shown {
+  fn text(self) -> Text {
+    opening = match @low {
+      :start => "(start"
+      :before(key) => "[{key}"
+      :after(key) => "({key}"
+      :end => "(end"
+    }
+
+    match @high {
+      :start => "{opening}, start)"
+      :before(key) => "{opening}, {key})"
+      :after(key) => "{opening}, {key}]"
+      :end => "{opening}, end)"
+    }
+  }
+}
+
 // A range was given its ends the wrong way around. If it were taken for an empty range, a query
 // would report that nothing is there and that nothing is missing.
 pub data BackwardRange {}
