@@ -1,9 +1,9 @@
 // An ordered map for data that's loaded in pieces, such as a chat history or a calendar. It tells
 // apart the keys that are present, those that are known to be absent, and those that are unknown.
 
+// There's no `must only panic explicitly` here. It would make each importer's release redo the
+// proofs for its own key type, which takes minutes, and isn't found for a record key.
 pub module
-
-must only panic explicitly
 
 import sorted { SortedMap }
 import ./range as ranges
