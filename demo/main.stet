@@ -59,6 +59,13 @@ fn main() {
   history.load(delayed)
   show_newest(edit history, server, 10)
 
+  Console.print("Message 40 is edited, and the client marks the recent messages for reloading")
+  server.messages[2].1 = "The pier"
+  server.revision += 1
+  history.mark_stale(Range.between(:before(40), :end))
+  Console.print("  #40 is {history.get(40)}")
+  show_newest(edit history, server, 2)
+
   Console.print("Forget the old messages")
   history.forget(Range.between(:start, :before(30)))
   for id in [10, 30, 40] { Console.print("  #{id} is {history.get(id)}") }
