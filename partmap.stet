@@ -34,6 +34,17 @@ BadPage is Shown {
 // reloading, which may since have been changed or deleted.
 pub type Lookup<V> = present(V) | absent | unknown | stale(V)
 
+Lookup<V: Shown> is Shown {
+  fn text(self) -> Text {
+    match self {
+      :present(value) => "present({value})"
+      :absent => "absent"
+      :unknown => "unknown"
+      :stale(value) => "stale({value})"
+    }
+  }
+}
+
 // The entries that the map has in a range, and the parts of that range that it can't vouch for.
 // Both are in ascending order. An entry that lies in a gap is stale.
 pub data View<K: Ordered + Copy, V> { entries: List<(K, V)>, gaps: List<Range<K>> }

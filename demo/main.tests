@@ -7,6 +7,6 @@ test "the demo only fetches its gaps, and doesn't bring back the deleted message
 
   output = stdout.out.utf8_lossy()
   expect output.count("fetching") == 3 and output.count("#30 Oops") == 1
-  expect output.contains("#40 is stale(\"Pier\")\n  (fetching [40, end))")
-  expect output.ends_with("#10 is unknown\n  #30 is absent\n  #40 is present(\"The pier\")\n")
+  expect output.contains("#40 is stale(Pier)\n  (fetching [40, end))")
+  expect output.ends_with("#10 is unknown\n  #30 is absent\n  #40 is present(The pier)\n")
 }
