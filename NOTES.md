@@ -20,3 +20,14 @@
    map can't vouch for, with touching ones joined.
 6. Loading, forgetting or marking a range changes nothing outside it, and a refused page changes
    nothing at all.
+
+## Other rules
+- Revisions are any Ints, and are compared across the whole map, so they have to come from one
+  sequence wherever pages overlap.
+- `load` doesn't report the parts of a page that were too old. Any of them that's marked stays a gap.
+- `mark_changed` also remembers its revision where nothing has been loaded, and `revision_of` then
+  returns it. `mark_stale` does nothing there.
+- A gap from `next` or `previous` is cut off at the edge that was asked about, and a query's gaps at
+  the ends of its range.
+- `next` and `previous` never return a stale entry. They return the gap that it's in.
+- An empty range is allowed. It has no entries and no gaps, and changing it does nothing.
