@@ -26,4 +26,10 @@ test "a range prints as an interval" {
   expect "{Range.span(1, 3)} {Range.only(2)}" == "[1, 3) [2, 2]"
   expect "{Range<Int>.everything()}" == "(start, end)"
   expect "{Range<Text>.between(:after("a"), :after("m"))}" == "(a, m]"
+  expect "{Range<Int>.between(:start, :start)}" == "(start, start)"
+  expect "{Range<Int>.between(:end, :end)}" == "(end, end)"
+}
+
+test "a backward range says what's wrong with it" {
+  expect "{BackwardRange {}}" == "the range ends before it starts"
 }
