@@ -1,4 +1,4 @@
-import ./cells { CellRange, cell_count, edge_at_cell }
+import ./cells { CellRange, cell_count, small_numbers }
 
 type Color = red | green | blue
 
@@ -16,15 +16,16 @@ test "touching ranges with one value are stored as one" {
 test "it agrees with a list of cells" (steps: List<(CellRange, Color)>, window: CellRange) {
   var map = RangeMap<Int, Color>.new(:red), model = List.filled(cell_count, Color.red)
   for (cells, color) in steps {
-    map.set(cells.range(), color)
+    map.set(small_numbers.range(cells), color)
     for cell in cells.list() { model[cell] = color }
-    for key, color_of_key in model { expect map.get(key) == color_of_key }
+    for cell, key in small_numbers.keys {
+      if key is some(found) { expect map.get(found) == model[cell] }
+    }
   }
 
-  expected = window.list().chunks_by(cell => model[cell]).map(run => Run {
-    range: Range { low: edge_at_cell(run[0]), high: edge_at_cell(run[run.size - 1] + 1) },
-    value: model[run[0]],
-  })
+  expected = window.list()
+    .chunks_by(cell => model[cell])
+    .map(run => Run { range: small_numbers.range(CellRange.around(run)), value: model[run[0]] })
 
-  expect map.runs(window.range()) == expected
+  expect map.runs(small_numbers.range(window)) == expected
 }

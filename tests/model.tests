@@ -1,7 +1,7 @@
-// Compares the map with a model that keeps a separate record for each key.
+// Compares the map with a model that keeps a separate record for each cell of a small world.
 
 import partmap { Lookup, Neighbor, Page, PartialMap, Range, View }
-import ../cells { CellRange, cell_count, edge_at_cell }
+import ../cells { CellRange, World, cell_count, small_numbers }
 
 // With so few, pages often tie or arrive out of order.
 type Revision = Int where 0 <= it <= 3
@@ -23,99 +23,156 @@ fn Cell.lookup(self) -> Lookup<Int> {
   }
 }
 
+// A map and its model, which take the same steps.
+type Pair<K: Key + Ordered + Copy + Owned> {
+  world: World<K>,
+  map: PartialMap<K, Int>,
+  model: List<Cell>,
+}
+
 // Each page's entries have its step's number as their value.
-fn apply_to_map(edit map: PartialMap<Int, Int>, step: Step, number: Int) {
+fn Pair.apply_to_map(edit self, step: Step, number: Int) {
   match step {
     :load(cells, revision, has_entry) => {
-      entries = cells.list().filter(key => has_entry[key]).map(key => (key, number))
-      map.load(Page { range: cells.range(), revision, entries })
+      keys = cells.list().filter(cell => has_entry[cell]).filter_map(cell => @world.keys[cell])
+      entries = keys.map(key => (key, number))
+      @map.load(Page { range: @world.range(cells), revision, entries })
     }
-    :forget(cells) => map.forget(cells.range())
-    :mark_stale(cells) => map.mark_stale(cells.range())
-    :mark_changed(cells, revision) => map.mark_changed(cells.range(), revision)
+    :forget(cells) => @map.forget(@world.range(cells))
+    :mark_stale(cells) => @map.mark_stale(@world.range(cells))
+    :mark_changed(cells, revision) => @map.mark_changed(@world.range(cells), revision)
   }
 }
 
-fn apply_to_model(edit model: [Cell], step: Step, number: Int) {
+fn Pair.apply_to_model(edit self, step: Step, number: Int) {
   match step {
-    :load(cells, revision, has_entry) => for key in cells.list() {
-      if model[key].revision is some(remembered) and revision < remembered { continue }
-      value: Int? = if has_entry[key] { number } else { none }
-      model[key] = Cell { value, revision, is_complete: true }
+    :load(cells, revision, has_entry) => for cell in cells.list() {
+      if @model[cell].revision is some(remembered) and revision < remembered { continue }
+      value: Int? = if has_entry[cell] and @world.keys[cell] is not none { number } else { none }
+      @model[cell] = Cell { value, revision, is_complete: true }
     }
-    :forget(cells) => for key in cells.list() { model[key] = Cell {} }
-    :mark_stale(cells) => for key in cells.list() { model[key].is_complete = false }
-    :mark_changed(cells, revision) => for key in cells.list() {
-      has_change = model[key].revision is some(remembered) and revision <= remembered
+    :forget(cells) => for cell in cells.list() { @model[cell] = Cell {} }
+    :mark_stale(cells) => for cell in cells.list() { @model[cell].is_complete = false }
+    :mark_changed(cells, revision) => for cell in cells.list() {
+      has_change = @model[cell].revision is some(remembered) and revision <= remembered
       if not has_change {
-        model[key] = Cell { ..model[key], revision, is_complete: false }
+        @model[cell] = Cell { ..@model[cell], revision, is_complete: false }
       }
     }
   }
 }
 
-fn expect_same_keys(map: PartialMap<Int, Int>, model: [Cell]) {
-  expect map.size() == model.count(cell => cell.value is not none)
-  for key, cell in model {
-    expect map.get(key) == cell.lookup()
-    expect map.revision_of(key) == cell.revision
+fn Pair.expect_same_keys(self) {
+  expect @map.size() == @model.count(cell => cell.value is not none)
+  for index, cell in @model {
+    key = @world.keys[index] else continue
+    expect @map.get(key) == cell.lookup()
+    expect @map.revision_of(key) == cell.revision
   }
 }
 
-// The longest stretches of these keys that are complete, or that aren't.
-fn stretches(model: [Cell], keys: [Int], is_complete: Bool) -> List<Range<Int>> {
-  var ranges = List<Range<Int>>()
-  for run in keys.chunks_by(key => model[key].is_complete) {
-    if model[run[0]].is_complete == is_complete {
-      ranges.push(CellRange { one: run[0], other: run[run.size - 1] + 1 }.range())
+// The longest stretches of these cells that are complete, or that aren't.
+fn Pair.stretches(self, cells: [Int], is_complete: Bool) -> List<Range<K>> {
+  var ranges = List<Range<K>>()
+  for run in cells.chunks_by(cell => @model[cell].is_complete) {
+    if @model[run[0]].is_complete == is_complete {
+      ranges.push(@world.range(CellRange.around(run)))
     }
   }
 
   ranges
 }
 
-fn expect_same_ranges(map: PartialMap<Int, Int>, model: [Cell]) {
+fn Pair.entry(self, cell: Int) -> (K, Int)? {
+  value = try @model[cell].value
+  (@world.key(cell), value)
+}
+
+fn Pair.expect_same_ranges(self) {
   for low in 0..=cell_count {
     for high in low..=cell_count {
       cells = CellRange { one: low, other: high }
-      entries = cells.list().filter_map(key => model[key].value.map(value => (key, value)))
-      gaps = stretches(model, cells.list(), false)
-      expect map.query(cells.range()) == View { entries, gaps }
-      expect map.complete_ranges(cells.range()) == stretches(model, cells.list(), true)
+      entries = cells.list().filter_map(cell => @entry(cell))
+      gaps = @stretches(cells.list(), false)
+      expect @map.query(@world.range(cells)) == View { entries, gaps }
+      expect @map.complete_ranges(@world.range(cells)) == @stretches(cells.list(), true)
     }
   }
 }
 
-// What's met first when these keys are visited in order.
-fn first_met(model: [Cell], keys: [Int]) -> Neighbor<Int, Int> {
-  for index, key in keys {
-    if not model[key].is_complete {
-      gap = keys[index..].chunks_by(other => model[other].is_complete)[0].sorted()
-      return :gap(CellRange { one: gap[0], other: gap[gap.size - 1] + 1 }.range())
+// What's met first when these cells are visited in order.
+fn Pair.first_met(self, cells: [Int]) -> Neighbor<K, Int> {
+  for index, cell in cells {
+    if not @model[cell].is_complete {
+      gap = cells[index..].chunks_by(other => @model[other].is_complete)[0].sorted()
+      return :gap(@world.range(CellRange.around(gap)))
     }
 
-    if model[key].value is some(value) { return :entry(key, value) }
+    if @entry(cell) is some((key, value)) { return :entry(key, value) }
   }
 
   :nothing
 }
 
-fn expect_same_neighbors(map: PartialMap<Int, Int>, model: [Cell]) {
-  keys = List.filled_by(cell_count, key => key)
+fn Pair.expect_same_neighbors(self) {
+  cells = List.filled_by(cell_count, cell => cell)
   for border in 0..=cell_count {
-    expect map.next(edge_at_cell(border)) == first_met(model, keys[border..])
-    expect map.previous(edge_at_cell(border)) == first_met(model, keys[..border].reversed())
+    expect @map.next(@world.edge(border)) == @first_met(cells[border..])
+    expect @map.previous(@world.edge(border)) == @first_met(cells[..border].reversed())
   }
 }
 
-test "the map agrees with the model" (steps: List<Step>) {
-  var map = PartialMap<Int, Int>.new(), model = List.filled(cell_count, Cell {})
+fn expect_agreement<K: Key + Ordered + Copy + Owned>(world: World<K>, steps: [Step]) {
+  var pair = Pair<K> { world, map: PartialMap.new(), model: List.filled(cell_count, Cell {}) }
   for number, step in steps {
-    apply_to_map(edit map, step, number)
-    apply_to_model(edit model, step, number)
-    expect_same_keys(map, model)
-    expect_same_neighbors(map, model)
+    pair.apply_to_map(step, number)
+    pair.apply_to_model(step, number)
+    pair.expect_same_keys()
+    pair.expect_same_neighbors()
   }
 
-  expect_same_ranges(map, model)
+  pair.expect_same_ranges()
+}
+
+test "the map agrees with the model" (steps: List<Step>) { expect_agreement(small_numbers, steps) }
+
+test "it agrees for the least and greatest numbers" (steps: List<Step>) {
+  least = Int.min_value()
+  greatest = Int.max_value()
+  world = World<Int> {
+    keys: [none, least, none, least + 1, -1, 0, 1, greatest - 1, none, greatest, none],
+  }
+
+  expect_agreement(world, steps)
+}
+
+// No text is less than "", and none lies between a text and itself with a zero byte added.
+test "it agrees for texts" (steps: List<Step>) {
+  world = World<Text> { keys: [none, "", "A", "a", none, "a\0", "aa", "b", "z", "é", "éa"] }
+  expect_agreement(world, steps)
+}
+
+data Slot { starts: Moment, id: Int }
+Slot is Ordered
+
+fn slot(hours: Int, id: Int) -> Slot? { Slot { starts: Moment.epoch() + 1h * hours, id } }
+
+test "it agrees for a calendar's records, which may share a time or an id" (steps: List<Step>) {
+  world = World<Slot> {
+    keys: [
+      slot(-1, 9),
+      slot(0, 1),
+      none,
+      slot(0, 2),
+      slot(0, 9),
+      slot(1, 1),
+      slot(1, 2),
+      slot(2, -1),
+      none,
+      slot(2, 0),
+      slot(3, 0),
+    ],
+  }
+
+  expect_agreement(world, steps)
 }
