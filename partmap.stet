@@ -72,6 +72,8 @@ pub fn PartialMap.new() -> PartialMap<K, V> {
     result.get(key) is :unknown and result.revision_of(key) is none
   }
 
+  claim every edge: Edge<K> { result.status_above(edge) == Status {} }
+
   PartialMap {
     entries: SortedMap.new(),
     revisions: RangeMap.new(none),
@@ -118,6 +120,12 @@ pub fn PartialMap.gaps(self, range: Range<K>) -> List<Range<K>> {
     (any gap in result { gap.has(key) }) == (range.has(key) and not @get(key).is_known())
   }
 
+  // That leaves out the gaps that have no key, so this says where each one starts and ends.
+  claim every edge: Edge<K> {
+    (any gap in result { gap.has_above(edge) })
+      == (range.has_above(edge) and not @status_above(edge).is_complete)
+  }
+
   claim ranges.are_apart(result)
 
   @complete.ranges_with(range, false)
@@ -127,6 +135,11 @@ pub fn PartialMap.gaps(self, range: Range<K>) -> List<Range<K>> {
 pub fn PartialMap.complete_ranges(self, range: Range<K>) -> List<Range<K>> {
   claim every key: K {
     (any part in result { part.has(key) }) == (range.has(key) and @get(key).is_known())
+  }
+
+  claim every edge: Edge<K> {
+    (any part in result { part.has_above(edge) })
+      == (range.has_above(edge) and @status_above(edge).is_complete)
   }
 
   claim ranges.are_apart(result)
@@ -197,26 +210,59 @@ pub fn PartialMap.load(edit self, take page: Page<K, V>) fails BadPage {
     }
   }
 
+  // The page leaves no gap where it's accepted, even between neighboring keys.
+  claim every edge: Edge<K> {
+    @status_above(edge)
+      == if succeeds and (old self).accepts_above(given, edge) {
+        Status { is_complete: true, revision: given.revision }
+      } else {
+        (old self).status_above(edge)
+      }
+  }
+
   check_entries(page)
 
   Page { range, revision, entries } = take page
   runs = @revisions.runs(range)
   for index, run in runs {
     invariant @entries.is_valid()
+    invariant every edge: Edge<K> {
+      if (old self).accepts_above(given, edge)
+          and any done in runs[..index] { done.range.has_above(edge) } {
+        @revisions.value_above(edge) == revision and @complete.value_above(edge)
+      } else {
+        edge is :end
+          or (@revisions.value_above(edge) == (old @revisions).value_above(edge)
+            and @complete.value_above(edge) == (old @complete).value_above(edge))
+      }
+    }
+
     invariant every key: K {
       if (old self).accepts(given, key) and any done in runs[..index] { done.range.has(key) } {
-        @revisions.get(key) == revision and @complete.get(key) and @entries.value_of(key) is none
+        @entries.value_of(key) is none
       } else {
-        @revisions.get(key) == (old @revisions).get(key)
-          and @complete.get(key) == (old @complete).get(key)
-          and identical(@entries.value_of(key), (old @entries).value_of(key))
+        identical(@entries.value_of(key), (old @entries).value_of(key))
       }
+    }
+
+    prove every key: K {
+      if run.range.has(key) { range.has(key) and (old self).revision_of(key) == run.value }
     }
 
     if run.value is some(remembered) and remembered > revision { continue }
     remove_in(edit @entries, run.range)
     @revisions.set(run.range, revision)
     @complete.set(run.range, true)
+  }
+
+  prove every key: K {
+    if (old self).accepts(given, key) {
+      @revisions.get(key) == revision and @complete.get(key) and @entries.value_of(key) is none
+    } else {
+      @revisions.get(key) == (old @revisions).get(key)
+        and @complete.get(key) == (old @complete).get(key)
+        and identical(@entries.value_of(key), (old @entries).value_of(key))
+    }
   }
 
   // Any key of the page that has another revision now has a newer one.
@@ -248,6 +294,11 @@ pub fn PartialMap.forget(edit self, range: Range<K>) {
     }
   }
 
+  claim every edge: Edge<K> {
+    @status_above(edge)
+      == if range.has_above(edge) { Status {} } else { (old self).status_above(edge) }
+  }
+
   remove_in(edit @entries, range)
   @revisions.set(range, none)
   @complete.set(range, false)
@@ -261,6 +312,12 @@ pub fn PartialMap.mark_stale(edit self, range: Range<K>) {
     } else {
       @agrees_with(old self, key)
     }
+  }
+
+  claim every edge: Edge<K> {
+    before = (old self).status_above(edge)
+    @status_above(edge)
+      == if range.has_above(edge) { Status { ..before, is_complete: false } } else { before }
   }
 
   @complete.set(range, false)
@@ -278,15 +335,26 @@ pub fn PartialMap.mark_changed(edit self, range: Range<K>, revision: Int) {
     }
   }
 
+  claim every edge: Edge<K> {
+    before = (old self).status_above(edge)
+    @status_above(edge)
+      == if range.has_above(edge) and not (before.revision is some(known) and known >= revision) {
+        Status { is_complete: false, revision }
+      } else {
+        before
+      }
+  }
+
   runs = @revisions.runs(range)
   for index, run in runs {
-    invariant every key: K {
-      if not ((old @revisions).get(key) is some(known) and known >= revision)
-          and any done in runs[..index] { done.range.has(key) } {
-        @revisions.get(key) == revision and not @complete.get(key)
+    invariant every edge: Edge<K> {
+      if not ((old @revisions).value_above(edge) is some(known) and known >= revision)
+          and any done in runs[..index] { done.range.has_above(edge) } {
+        @revisions.value_above(edge) == revision and not @complete.value_above(edge)
       } else {
-        @revisions.get(key) == (old @revisions).get(key)
-          and @complete.get(key) == (old @complete).get(key)
+        edge is :end
+          or (@revisions.value_above(edge) == (old @revisions).value_above(edge)
+            and @complete.value_above(edge) == (old @complete).value_above(edge))
       }
     }
 
@@ -329,6 +397,19 @@ pub spec fn Page.has_entry(self, key: K) -> Bool {
 // Whether a page covers a key, and isn't older than what's remembered of it.
 pub spec fn PartialMap.accepts(self, page: Page<K, V>, key: K) -> Bool {
   page.range.has(key) and (@revision_of(key) else page.revision) <= page.revision
+}
+
+// What the map knows of a place, which needn't be a key (see `Range.has_above`).
+pub spec data Status { is_complete: Bool = false, revision: Int? = none }
+
+// There's no place above `:end`, so nothing is known there.
+pub spec fn PartialMap.status_above(self, edge: Edge<K>) -> Status {
+  if edge is :end { return Status {} }
+  Status { is_complete: @complete.value_above(edge), revision: @revisions.value_above(edge) }
+}
+
+pub spec fn PartialMap.accepts_above(self, page: Page<K, V>, edge: Edge<K>) -> Bool {
+  page.range.has_above(edge) and (@status_above(edge).revision else page.revision) <= page.revision
 }
 
 pub spec fn PartialMap.agrees_with(self, other: PartialMap<K, V>, key: K) -> Bool {

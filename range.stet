@@ -76,6 +76,19 @@ pub fn Range.has(self, key: K) -> Bool { @low.is_below_key(key) and not @high.is
 // Whether both ends are the same edge.
 pub fn Range.is_empty(self) -> Bool { @low == @high }
 
+// Whether the range has the place just above an edge. Above `:before(key)` that's the key itself.
+// But there's also a place above `:after(5)`, and a range can have it without having any key. So a
+// claim about every edge says more than one about every key.
+pub spec fn Range.has_above<K: Ordered + Copy>(self, edge: Edge<K>) -> Bool {
+  not edge.is_below(@low) and edge.is_below(@high)
+}
+
+// This lets a proof use a claim about every edge as one about every key.
+pub proof fn key_is_above_its_edge<K: Ordered + Copy>(range: Range<K>, key: K) {
+  about range.has_above(:before(key))
+  claim range.has_above(:before(key)) == range.has(key)
+}
+
 // Whether these ranges are in ascending order, with none empty and no two touching.
 pub spec fn are_apart<K: Ordered + Copy>(ranges: [Range<K>]) -> Bool {
   every j, later in ranges {

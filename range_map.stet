@@ -26,17 +26,19 @@ pub data Run<K: Ordered + Copy, T> { range: Range<K>, value: T }
 
 // Gives every key the same value.
 pub fn RangeMap.new(initial: T) -> RangeMap<K, T> {
-  claim every key: K { result.get(key) == initial }
+  claim every edge: Edge<K> { result.value_above(edge) == initial }
 
   RangeMap { initial, changes: SortedMap.new() }
 }
 
 pub fn RangeMap.get(self, key: K) -> T { @value_above(:before(key)) }
 
-// Gives every key in the range this value.
+// Gives the whole range this value.
 pub fn RangeMap.set(edit self, range: Range<K>, value: T) {
-  claim every key: K {
-    @get(key) == if range.has(key) { value } else { (old self).get(key) }
+  claim every edge: Edge<K> {
+    if edge is not :end {
+      @value_above(edge) == if range.has_above(edge) { value } else { (old self).value_above(edge) }
+    }
   }
 
   if range.is_empty() { return }
@@ -53,14 +55,14 @@ pub fn RangeMap.set(edit self, range: Range<K>, value: T) {
 // Splits a range wherever the value changes. The runs are in ascending order, and none is empty.
 pub fn RangeMap.runs(self, range: Range<K>) -> List<Run<K, T>> {
   claim every run in result {
-    every key: K {
-      if run.range.has(key) { range.has(key) and @get(key) == run.value }
+    every edge: Edge<K> {
+      if run.range.has_above(edge) { range.has_above(edge) and @value_above(edge) == run.value }
     }
   }
 
-  claim every key: K {
-    if range.has(key) {
-      any run in result { run.range.has(key) }
+  claim every edge: Edge<K> {
+    if range.has_above(edge) {
+      any run in result { run.range.has_above(edge) }
     }
   }
 
@@ -83,9 +85,9 @@ pub fn RangeMap.runs(self, range: Range<K>) -> List<Run<K, T>> {
       }
     }
 
-    invariant every key: K {
-      if range.has(key) and not low.is_below_key(key) {
-        any run in runs { run.range.has(key) }
+    invariant every edge: Edge<K> {
+      if range.has_above(edge) and edge.is_below(low) {
+        any run in runs { run.range.has_above(edge) }
       }
     }
 
@@ -100,8 +102,9 @@ pub fn RangeMap.runs(self, range: Range<K>) -> List<Run<K, T>> {
 
 // The parts of a range that have this value.
 pub fn RangeMap.ranges_with(self, range: Range<K>, value: T) -> List<Range<K>> {
-  claim every key: K {
-    (any part in result { part.has(key) }) == (range.has(key) and @get(key) == value)
+  claim every edge: Edge<K> {
+    (any part in result { part.has_above(edge) })
+      == (range.has_above(edge) and @value_above(edge) == value)
   }
 
   claim are_apart(result)
@@ -112,8 +115,8 @@ pub fn RangeMap.ranges_with(self, range: Range<K>, value: T) -> List<Range<K>> {
 // The run from an edge up to the next change.
 pub fn RangeMap.run_above(self, low: Edge<K>) -> Run<K, T> {
   claim result.range.low == low and (low is :end or low.is_below(result.range.high))
-  claim every key: K {
-    if result.range.has(key) { @get(key) == result.value }
+  claim every edge: Edge<K> {
+    if result.range.has_above(edge) { @value_above(edge) == result.value }
   }
 
   claim result.value == @value_above(low)
@@ -127,8 +130,8 @@ pub fn RangeMap.run_above(self, low: Edge<K>) -> Run<K, T> {
 // The run from an edge down to the previous change.
 pub fn RangeMap.run_below(self, high: Edge<K>) -> Run<K, T> {
   claim result.range.high == high and (high is :start or result.range.low.is_below(high))
-  claim every key: K {
-    if result.range.has(key) { @get(key) == result.value }
+  claim every edge: Edge<K> {
+    if result.range.has_above(edge) { @value_above(edge) == result.value }
   }
 
   claim result.value == @value_below(high)
@@ -139,7 +142,8 @@ pub fn RangeMap.run_below(self, high: Edge<K>) -> Run<K, T> {
   Run { range: Range { low, high }, value: @value_below(high) }
 }
 
-fn RangeMap.value_above(self, edge: Edge<K>) -> T {
+// The value of the place just above an edge.
+pub fn RangeMap.value_above(self, edge: Edge<K>) -> T {
   last_in(@changes, Range { low: :start, high: just_above(edge) })?.value else @initial
 }
 
