@@ -156,6 +156,15 @@ pub fn PartialMap.next(self, edge: Edge<K>) -> Neighbor<K, V> {
     :nothing => @is_absent_between(edge, :end)
   }
 
+  // It doesn't pass over a gap that has no key either, and a gap is as long as it can be.
+  claim match result {
+    :entry(key, _) => @is_complete_between(edge, :after(key))
+    :gap(gap) => @is_complete_between(edge, gap.low) and every high: Edge<K> {
+      if gap.high.is_below(high) { not @is_gap_between(gap.low, high) }
+    }
+    :nothing => @is_complete_between(edge, :end)
+  }
+
   if edge is :end { return :nothing }
   run = @complete.run_above(edge)
   if not run.value { return :gap(run.range) }
@@ -172,6 +181,16 @@ pub fn PartialMap.previous(self, edge: Edge<K>) -> Neighbor<K, V> {
     :entry(key, _) => not edge.is_below_key(key) and @is_absent_between(:after(key), edge)
     :gap(gap) => not edge.is_below(gap.high) and @is_absent_between(gap.high, edge)
     :nothing => @is_absent_between(:start, edge)
+  }
+
+  claim match result {
+    :entry(key, _) => @is_complete_between(:before(key), edge)
+    :gap(gap) => @is_complete_between(gap.high, edge) and every low: Edge<K> {
+      if low.is_below(gap.low) { not @is_gap_between(low, gap.high) }
+    }
+    :nothing => @is_complete_between(:start, edge)
+  } by {
+    if result is :gap(gap) { gap_stops_at(self, gap.low) }
   }
 
   if edge is :start { return :nothing }
@@ -439,13 +458,42 @@ pub spec fn PartialMap.is_absent_between(self, low: Edge<K>, high: Edge<K>) -> B
   }
 }
 
+pub spec fn PartialMap.is_complete_between(self, low: Edge<K>, high: Edge<K>) -> Bool {
+  every edge: Edge<K> {
+    if not edge.is_below(low) and edge.is_below(high) { @status_above(edge).is_complete }
+  }
+}
+
+pub spec fn PartialMap.is_gap_between(self, low: Edge<K>, high: Edge<K>) -> Bool {
+  every edge: Edge<K> {
+    if not edge.is_below(low) and edge.is_below(high) { not @status_above(edge).is_complete }
+  }
+}
+
 // Whether an entry really is present, or a gap really is one.
 pub spec fn PartialMap.confirms(self, neighbor: Neighbor<K, V>) -> Bool {
   match neighbor {
     :entry(key, value) => @get(key) is :present(found) and identical(found, value)
-    :gap(gap) => not gap.is_empty() and every key: K {
+    :gap(gap) => not gap.is_empty() and @is_gap_between(gap.low, gap.high) and every key: K {
       if gap.has(key) { not @get(key).is_known() }
     }
     :nothing => true
   }
+}
+
+// No gap reaches down past an edge that has a complete run below it.
+proof fn gap_stops_at<K: Key + Ordered + Copy + Owned, V: Copy + Owned>(
+  map: PartialMap<K, V>,
+  edge: Edge<K>,
+) {
+  claim every low: Edge<K> {
+    if low.is_below(edge) and map.complete.run_below(edge).value {
+      any inside: Edge<K> {
+        not inside.is_below(low) and inside.is_below(edge) and map.status_above(inside).is_complete
+      }
+    }
+  }
+
+  below = map.complete.run_below(edge)
+  prove if edge is not :start { map.status_above(below.range.low).is_complete == below.value }
 }
