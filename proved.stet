@@ -1,7 +1,7 @@
 // Rules about whole histories of calls, and the types that the package is proved for. This file is
 // only here for its proofs, and the package's users can't import it.
 
-import ./partmap { Edge, Page, PartialMap, Range }
+import ./partmap { Edge, Page, PartialMap, Range, is_well_formed }
 
 // A generic function is only proved for the types that it's called with. These are a chat's, a
 // dictionary's and a calendar's.
@@ -27,6 +27,7 @@ pub data Inputs<K: Ordered + Copy, V> {
 fn call_everything<K: Key + Ordered + Copy + Owned, V: Copy + Owned>(inputs: Inputs<K, V>) {
   Inputs { changes, page, edge, key } = inputs
   ranges_have_their_keys(key, key, key)
+  _ = absence_is_never_in_doubt(changes, key)
 
   var map = absence_has_a_page(changes, key)
   older_pages_do_no_harm(edit map, page, changes, key)
@@ -52,17 +53,19 @@ fn apply<K: Key + Ordered + Copy + Owned, V: Copy + Owned>(
   }
 }
 
-// A key is absent only if some page covered it and left it out, and it hasn't since been forgotten
-// or marked stale.
+// Says just when a key is absent after a history of changes to a new map.
 fn absence_has_a_page<K: Key + Ordered + Copy + Owned, V: Copy + Owned>(
   changes: [Change<K, V>],
   key: K,
 ) -> PartialMap<K, V> {
-  claim if result.get(key) is :absent { was_left_out(changes, key) }
+  claim (result.get(key) is :absent) == was_left_out(changes, key)
+  claim result.revision_of(key) == newest_revision(changes, key)
 
   var map = PartialMap<K, V>.new()
   for index, change in changes {
-    invariant if map.get(key) is :absent { was_left_out(changes[..index], key) }
+    invariant (map.get(key) is :absent) == was_left_out(changes[..index], key)
+    invariant map.revision_of(key) == newest_revision(changes[..index], key)
+    invariant if map.get(key) is :absent { map.revision_of(key) is not none }
 
     apply(edit map, change)
   }
@@ -70,13 +73,115 @@ fn absence_has_a_page<K: Key + Ordered + Copy + Owned, V: Copy + Owned>(
   map
 }
 
+// Whether the last page that was accepted for a key left it out, and it hasn't since been forgotten
+// or marked. A page isn't accepted if it's refused or too old.
 spec fn was_left_out<K: Ordered + Copy, V>(changes: [Change<K, V>], key: K) -> Bool {
   last = changes.last() else return false
-  earlier = was_left_out(changes[..changes.size - 1], key)
+  before = changes[..changes.size - 1]
+  earlier = was_left_out(before, key)
+  newest = newest_revision(before, key)
   match last {
-    :load(page) => earlier or (page.range.has(key) and not page.has_entry(key))
+    :load(page) => if speaks_for(page, key) and (newest else page.revision) <= page.revision {
+      not page.has_entry(key)
+    } else {
+      earlier
+    }
     :forget(range) | :mark_stale(range) => earlier and not range.has(key)
-    :mark_changed(_, _) => earlier
+    :mark_changed(range, revision) =>
+      earlier and not (range.has(key) and (newest else revision) < revision)
+  }
+}
+
+// The greatest revision that's been given for a key since it was last forgotten.
+spec fn newest_revision<K: Ordered + Copy, V>(changes: [Change<K, V>], key: K) -> Int? {
+  last = changes.last() else return none
+  if forgets(last, key) { return none }
+  earlier = newest_revision(changes[..changes.size - 1], key)
+  given = revision_given(last, key) else return earlier
+  if earlier is some(known) and known > given { earlier } else { some(given) }
+}
+
+spec fn revision_given<K: Ordered + Copy, V>(change: Change<K, V>, key: K) -> Int? {
+  match change {
+    :load(page) if speaks_for(page, key) => some(page.revision)
+    :mark_changed(range, revision) if range.has(key) => some(revision)
+    else => none
+  }
+}
+
+spec fn forgets<K: Ordered + Copy, V>(change: Change<K, V>, key: K) -> Bool {
+  change is :forget(range) and range.has(key)
+}
+
+// Whether a page covers a key, and isn't refused.
+spec fn speaks_for<K: Ordered + Copy, V>(page: Page<K, V>, key: K) -> Bool {
+  is_well_formed(page) and page.range.has(key)
+}
+
+// The harm in calling a key absent is that the user never fetches an entry that exists. So some
+// page has to have left it out, and nothing that the map was told may put that page in doubt.
+fn absence_is_never_in_doubt<K: Key + Ordered + Copy + Owned, V: Copy + Owned>(
+  changes: [Change<K, V>],
+  key: K,
+) -> PartialMap<K, V> {
+  claim if result.get(key) is :absent {
+    any at in 0..changes.size {
+      is_witness(changes, at, key) and revision_given(changes[at], key) == result.revision_of(key)
+    }
+  }
+
+  // So that page isn't older than anything that came before it either, unless that was forgotten.
+  claim every at in 0..changes.size {
+    if revision_given(changes[at], key) is some(revision)
+        and every later in at..changes.size { not forgets(changes[later], key) } {
+      result.revision_of(key) is some(known) and known >= revision
+    }
+  }
+
+  var map = PartialMap<K, V>.new()
+  spec var witness = 0
+  for index, change in changes {
+    invariant if map.get(key) is :absent {
+      0 <= witness < index
+        and is_witness(changes[..index], witness, key)
+        and revision_given(changes[witness], key) == map.revision_of(key)
+    }
+
+    invariant every at in 0..index {
+      if revision_given(changes[at], key) is some(revision)
+          and every later in at..index { not forgets(changes[later], key) } {
+        map.revision_of(key) is some(known) and known >= revision
+      }
+    }
+
+    spec witness = if change is :load(page) and is_well_formed(page) and map.accepts(page, key) {
+      index
+    } else {
+      witness
+    }
+
+    apply(edit map, change)
+  }
+
+  map
+}
+
+// Whether this change is a page that left the key out, and no later one puts it in doubt.
+spec fn is_witness<K: Ordered + Copy, V>(changes: [Change<K, V>], at: Int, key: K) -> Bool {
+  changes.get(at) is some(:load(page))
+    and speaks_for(page, key)
+    and not page.has_entry(key)
+    and every later in at + 1..changes.size {
+      not puts_in_doubt(changes[later], page.revision, key)
+    }
+}
+
+// Whether a change suggests that a key may exist, though it didn't at this revision.
+spec fn puts_in_doubt<K: Ordered + Copy, V>(change: Change<K, V>, revision: Int, key: K) -> Bool {
+  match change {
+    :load(page) => is_well_formed(page) and page.has_entry(key) and page.revision >= revision
+    :forget(range) | :mark_stale(range) => range.has(key)
+    :mark_changed(range, changed_at) => range.has(key) and changed_at > revision
   }
 }
 
@@ -90,6 +195,7 @@ fn older_pages_do_no_harm<K: Key + Ordered + Copy + Owned, V: Copy + Owned>(
 ) {
   spec is_accepted = (old map).accepts(page, key)
 
+  claim succeeds == is_well_formed(page)
   claim if succeeds
       and is_accepted
       and later.all(change => is_outranked(change, page.revision, key)) {
@@ -118,7 +224,7 @@ spec fn keeps_to<K: Key + Ordered + Copy + Owned, V: Copy + Owned>(
 
 spec fn is_outranked<K: Ordered + Copy, V>(change: Change<K, V>, revision: Int, key: K) -> Bool {
   match change {
-    :load(page) => page.revision < revision or not page.range.has(key)
+    :load(page) => page.revision < revision or not speaks_for(page, key)
     :forget(range) => not range.has(key)
     :mark_stale(_) | :mark_changed(_, _) => true
   }
