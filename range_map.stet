@@ -71,12 +71,17 @@ pub fn RangeMap.runs(self, range: Range<K>) -> List<Run<K, T>> {
     every i in 0..j { result[i].precedes(result[j]) }
   }
 
+  claim result.size <= @changes.size + 1
   claim terminates
 
+  // Each run but the last ends at a change, so the loop always gets to the end of the range.
   var runs = List<Run<K, T>>(), low = copy range.low
-  while low.is_below(range.high) {
-    decreases @changes.entries().count(change => low.is_below(edge_at(change.key)))
-      + Int(low.is_below(range.high))
+  for done in 0..@changes.size + 1 {
+    invariant runs.size == done
+    invariant if low.is_below(range.high) {
+      done + @changes.entries().count(change => low.is_below(edge_at(change.key))) <= @changes.size
+    }
+
     invariant not low.is_below(range.low)
 
     invariant every run in runs {
@@ -91,6 +96,7 @@ pub fn RangeMap.runs(self, range: Range<K>) -> List<Run<K, T>> {
       }
     }
 
+    if not low.is_below(range.high) { break }
     run = @run_above(low)
     high = if range.high.is_below(run.range.high) { range.high } else { run.range.high }
     runs.push(Run { range: Range { low, high }, value: run.value })
