@@ -1,5 +1,7 @@
 // Gives every key a value, and stores only the edges at which that value changes.
 
+part proofs/range_map
+
 import sorted { SortedMap }
 import ./range { Edge, Range, are_apart }
 import ./slices { first_in, last_in, remove_in }
@@ -50,6 +52,8 @@ pub fn RangeMap.set(edit self, range: Range<K>, value: T) {
   if range.low is :start { @initial = value }
   if value != below and position_of(range.low) is some(low) { _ = @changes.put(low, value) }
   if above != value and position_of(range.high) is some(high) { _ = @changes.put(high, above) }
+
+  proof set_in_three_parts(old self, @changes, @initial, range, value)
 }
 
 // Splits a range wherever the value changes. The runs are in ascending order, and none is empty.

@@ -63,13 +63,16 @@ pub fn pairs_in<K: Key + Ordered + Copy + Owned, V: Copy + Owned>(
   entries.map((key, value) => (key, value))
 }
 
+// This and `last_in` search from one end, and then test the other. That keeps their first claims
+// simple enough to prove their callers' guards.
 pub fn first_in<K: Key + Ordered + Copy, V>(
   map: SortedMap<K, V>,
   range: Range<K>,
 ) -> read Entry<K, V>? {
   from map
+  claim if result is some(first) { range.has(first.key) }
   claim if map.is_valid() and result is some(first) {
-    range.has(first.key) and identical(map.value_of(first.key), some(first.value))
+    identical(map.value_of(first.key), some(first.value))
   }
 
   claim if map.is_valid() {
@@ -80,8 +83,9 @@ pub fn first_in<K: Key + Ordered + Copy, V>(
     }
   }
 
-  var entries = try entries_in(map, range)
-  entries.next()
+  var entries = try entries_in(map, Range { low: range.low, high: :end })
+  first = try entries.next()
+  if range.has(first.key) { first } else { none }
 }
 
 pub fn last_in<K: Key + Ordered + Copy, V>(
@@ -89,8 +93,9 @@ pub fn last_in<K: Key + Ordered + Copy, V>(
   range: Range<K>,
 ) -> read Entry<K, V>? {
   from map
+  claim if result is some(last) { range.has(last.key) }
   claim if map.is_valid() and result is some(last) {
-    range.has(last.key) and identical(map.value_of(last.key), some(last.value))
+    identical(map.value_of(last.key), some(last.value))
   }
 
   claim if map.is_valid() {
@@ -101,8 +106,9 @@ pub fn last_in<K: Key + Ordered + Copy, V>(
     }
   }
 
-  var entries = (try entries_in(map, range)).descending()
-  entries.next()
+  var entries = (try entries_in(map, Range { low: :start, high: range.high })).descending()
+  last = try entries.next()
+  if range.has(last.key) { last } else { none }
 }
 
 // SortedMap's own remove_range takes time for the whole map, however little it removes.
