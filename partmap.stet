@@ -2,13 +2,13 @@
 // apart the keys that are present, those that are known to be absent, and those that are unknown.
 
 // There's no `must only panic explicitly` here. It would make each importer's release redo the
-// proofs for its own key type, which takes minutes, and isn't found for a record key.
+// proofs for its own key type. Each call claims that it doesn't panic instead.
 pub module
 
 import sorted { SortedMap }
 import ./range as ranges
 import ./range_map { RangeMap }
-import ./slices { first_in, last_in, pairs_in, remove_in }
+import ./slices { first_in, last_in, out_of_room, pairs_in, put_in, remove_in }
 
 pub type Edge<K> = ranges.Edge<K>
 pub type Range<K: Ordered + Copy> = ranges.Range<K>
@@ -68,6 +68,8 @@ pub type PartialMap<K: Key + Ordered + Copy + Owned, V: Copy + Owned> {
 
 // Returns a map in which every key is unknown.
 pub fn PartialMap.new() -> PartialMap<K, V> {
+  claim never panics
+  claim terminates
   claim every key: K {
     result.get(key) is :unknown and result.revision_of(key) is none
   }
@@ -82,9 +84,17 @@ pub fn PartialMap.new() -> PartialMap<K, V> {
 }
 
 // The number of entries that the map holds.
-pub fn PartialMap.size(self) -> Int { @entries.size }
+pub fn PartialMap.size(self) -> Int {
+  claim never panics
+  claim terminates
+
+  @entries.size
+}
 
 pub fn PartialMap.get(self, key: K) -> Lookup<V> {
+  claim never panics
+  claim terminates
+
   is_complete = @complete.get(key)
   value = @entries.get(key) else return if is_complete { :absent } else { :unknown }
   if is_complete { :present(value) } else { :stale(value) }
@@ -92,9 +102,16 @@ pub fn PartialMap.get(self, key: K) -> Lookup<V> {
 
 // The revision that's remembered for a key, whether or not it has an entry. An older page can't
 // change that key.
-pub fn PartialMap.revision_of(self, key: K) -> Int? { @revisions.get(key) }
+pub fn PartialMap.revision_of(self, key: K) -> Int? {
+  claim never panics
+  claim terminates
+
+  @revisions.get(key)
+}
 
 pub fn PartialMap.query(self, range: Range<K>) -> View<K, V> {
+  claim never panics
+  claim terminates
   claim every (key, value) in result.entries {
     range.has(key) and identical(@get(key).held(), some(value))
   }
@@ -116,6 +133,8 @@ pub fn PartialMap.query(self, range: Range<K>) -> View<K, V> {
 
 // The parts of a range that are still to be fetched, in ascending order. No two of them touch.
 pub fn PartialMap.gaps(self, range: Range<K>) -> List<Range<K>> {
+  claim never panics
+  claim terminates
   claim every key: K {
     (any gap in result { gap.has(key) }) == (range.has(key) and not @get(key).is_known())
   }
@@ -133,6 +152,8 @@ pub fn PartialMap.gaps(self, range: Range<K>) -> List<Range<K>> {
 
 // The parts of a range that aren't gaps, in ascending order. No two of them touch.
 pub fn PartialMap.complete_ranges(self, range: Range<K>) -> List<Range<K>> {
+  claim never panics
+  claim terminates
   claim every key: K {
     (any part in result { part.has(key) }) == (range.has(key) and @get(key).is_known())
   }
@@ -149,6 +170,8 @@ pub fn PartialMap.complete_ranges(self, range: Range<K>) -> List<Range<K>> {
 
 // The first entry above an edge, as in `next(:after(key))`, unless a gap comes before it.
 pub fn PartialMap.next(self, edge: Edge<K>) -> Neighbor<K, V> {
+  claim never panics
+  claim terminates
   claim @confirms(result)
   claim match result {
     :entry(key, _) => edge.is_below_key(key) and @is_absent_between(edge, :before(key))
@@ -176,6 +199,8 @@ pub fn PartialMap.next(self, edge: Edge<K>) -> Neighbor<K, V> {
 
 // The last entry below an edge, as in `previous(:before(key))`, unless a gap comes after it.
 pub fn PartialMap.previous(self, edge: Edge<K>) -> Neighbor<K, V> {
+  claim never panics
+  claim terminates
   claim @confirms(result)
   claim match result {
     :entry(key, _) => not edge.is_below_key(key) and @is_absent_between(:after(key), edge)
@@ -204,6 +229,8 @@ pub fn PartialMap.previous(self, edge: Edge<K>) -> Neighbor<K, V> {
 pub fn PartialMap.load(edit self, take page: Page<K, V>) fails BadPage {
   spec given = old page
 
+  claim never panics except [out_of_room]
+  claim terminates
   claim succeeds == is_well_formed(given)
   claim if fails { identical(self, old self) }
 
@@ -298,13 +325,15 @@ pub fn PartialMap.load(edit self, take page: Page<K, V>) fails BadPage {
       }
     }
 
-    if @revisions.get(key) == revision { _ = @entries.put(key, value) }
+    if @revisions.get(key) == revision { put_in(edit @entries, key, value) }
   }
 }
 
 // Drops all that the map has in a range, to save memory. That includes its revisions, so a page of
 // any age can then be loaded there.
 pub fn PartialMap.forget(edit self, range: Range<K>) {
+  claim never panics except [out_of_room]
+  claim terminates
   claim every key: K {
     if range.has(key) {
       @get(key) is :unknown and @revision_of(key) is none
@@ -325,6 +354,8 @@ pub fn PartialMap.forget(edit self, range: Range<K>) {
 
 // Marks a range for reloading. It becomes a gap, but keeps its entries and its revisions.
 pub fn PartialMap.mark_stale(edit self, range: Range<K>) {
+  claim never panics except [out_of_room]
+  claim terminates
   claim every key: K {
     if range.has(key) {
       is_marked((old self).get(key), @get(key)) and @revision_of(key) == (old self).revision_of(key)
@@ -346,6 +377,8 @@ pub fn PartialMap.mark_stale(edit self, range: Range<K>) {
 // it keeps a page that was already on its way from clearing the mark, and it spares any part that
 // already has the change.
 pub fn PartialMap.mark_changed(edit self, range: Range<K>, revision: Int) {
+  claim never panics except [out_of_room]
+  claim terminates
   claim every key: K {
     if range.has(key) and not ((old self).revision_of(key) is some(known) and known >= revision) {
       is_marked((old self).get(key), @get(key)) and @revision_of(key) == revision

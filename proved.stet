@@ -2,6 +2,7 @@
 // only here for its proofs, and the package's users can't import it.
 
 import ./partmap { Edge, Page, PartialMap, Range, is_well_formed }
+import ./slices { out_of_room }
 
 // A generic function is only proved for the types that it's called with. These are a chat's, a
 // dictionary's and a calendar's.
@@ -21,11 +22,17 @@ pub data Inputs<K: Ordered + Copy, V> {
   page: Page<K, V>,
   edge: Edge<K>,
   key: K,
+  other_key: K,
 }
 
 // Every public function and every rule below has to be reached from here.
 fn call_everything<K: Key + Ordered + Copy + Owned, V: Copy + Owned>(inputs: Inputs<K, V>) {
-  Inputs { changes, page, edge, key } = inputs
+  claim never panics except [out_of_room]
+  claim terminates
+
+  Inputs { changes, page, edge, key, other_key } = inputs
+  _ = (Range.only(key), Range<K>.everything(), page.range.has(key), page.range.is_empty())
+  _ = (Range.span(key, other_key), Range.between(edge, page.range.high))
   ranges_have_their_keys(key, key, key)
   _ = absence_is_never_in_doubt(changes, key)
 

@@ -4,7 +4,7 @@ part proofs/range_map
 
 import sorted { SortedMap }
 import ./range { Edge, Range, are_apart }
-import ./slices { first_in, last_in, remove_in }
+import ./slices { first_in, last_in, out_of_room, put_in, remove_in }
 
 // An edge beside a key, in a form that sorts: the key, and whether the edge is after it.
 type Position<K> = (K, Bool)
@@ -37,6 +37,7 @@ pub fn RangeMap.get(self, key: K) -> T { @value_above(:before(key)) }
 
 // Gives the whole range this value.
 pub fn RangeMap.set(edit self, range: Range<K>, value: T) {
+  claim never panics except [out_of_room]
   claim every edge: Edge<K> {
     if edge is not :end {
       @value_above(edge) == if range.has_above(edge) { value } else { (old self).value_above(edge) }
@@ -50,8 +51,8 @@ pub fn RangeMap.set(edit self, range: Range<K>, value: T) {
   remove_in(edit @changes, Range { low: just_below(range.low), high: just_above(range.high) })
 
   if range.low is :start { @initial = value }
-  if value != below and position_of(range.low) is some(low) { _ = @changes.put(low, value) }
-  if above != value and position_of(range.high) is some(high) { _ = @changes.put(high, above) }
+  if value != below and position_of(range.low) is some(low) { put_in(edit @changes, low, value) }
+  if above != value and position_of(range.high) is some(high) { put_in(edit @changes, high, above) }
 
   proof set_in_three_parts(old self, @changes, @initial, range, value)
 }
@@ -75,7 +76,7 @@ pub fn RangeMap.runs(self, range: Range<K>) -> List<Run<K, T>> {
     every i in 0..j { result[i].precedes(result[j]) }
   }
 
-  claim result.size <= @changes.size + 1
+  claim never panics
   claim terminates
 
   // Each run but the last ends at a change, so the loop always gets to the end of the range.

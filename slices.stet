@@ -150,3 +150,29 @@ pub fn remove_in<K: Key + Ordered + Copy + Owned, V>(edit map: SortedMap<K, V>, 
     _ = map.remove(key)
   }
 }
+
+// SortedMap panics once it has 2^48 entries, but in a private function, which a claim can't name as
+// an exception. This panics at the same size, in one that it can.
+pub inline fn put_in<K: Key + Ordered, V>(edit map: SortedMap<K, V>, take key: K, take value: V) {
+  if map.size >= Size.max_items() { out_of_room() }
+  put_with_room(edit map, key, value)
+}
+
+pub fn out_of_room() -> never {
+  panic("a PartialMap can't hold more than 2^48 entries or edges")
+}
+
+fn put_with_room<K: Key + Ordered, V>(edit map: SortedMap<K, V>, take key: K, take value: V) {
+  require map.size < Size.max_items()
+  claim never panics
+  claim if (old map).is_valid() {
+    map.is_valid() and every other: K {
+      identical(
+        map.value_of(other),
+        if other == old key { some(old value) } else { (old map).value_of(other) },
+      )
+    }
+  }
+
+  _ = map.put(key, value)
+}
