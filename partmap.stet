@@ -87,6 +87,7 @@ pub fn PartialMap.new() -> PartialMap<K, V> {
 pub fn PartialMap.size(self) -> Int {
   claim never panics
   claim terminates
+  claim result == @query(Range.everything()).entries.size
 
   @entries.size
 }
@@ -126,6 +127,7 @@ pub fn PartialMap.query(self, range: Range<K>) -> View<K, V> {
     every i in 0..j { result.entries[i].0 < result.entries[j].0 }
   }
 
+  claim if range == Range.everything() { result.entries.size == @entries.size }
   claim result.gaps == @gaps(range)
 
   View { entries: pairs_in(@entries, range), gaps: @gaps(range) }
@@ -233,6 +235,7 @@ pub fn PartialMap.load(edit self, take page: Page<K, V>) fails BadPage {
   claim terminates
   claim succeeds == is_well_formed(given)
   claim if fails { identical(self, old self) }
+  claim if fails BadPage(fault) { is_first_fault(given, fault) }
 
   // An older page changes nothing, and nor does any page outside its range.
   claim every key: K {
@@ -420,6 +423,7 @@ pub fn PartialMap.mark_changed(edit self, range: Range<K>, revision: Int) {
 // value.
 fn check_entries<K: Key + Ordered + Copy + Owned, V>(page: Page<K, V>) fails BadPage {
   claim succeeds == is_well_formed(page)
+  claim if fails BadPage(fault) { is_first_fault(page, fault) }
 
   var seen = Set<K>()
   for index, (key, _) in page.entries {
@@ -439,6 +443,23 @@ fn check_entries<K: Key + Ordered + Copy + Owned, V>(page: Page<K, V>) fails Bad
 pub spec fn is_well_formed<K: Ordered + Copy, V>(page: Page<K, V>) -> Bool {
   every i, entry in page.entries {
     page.range.has(entry.0) and every j in 0..i { page.entries[j].0 != entry.0 }
+  }
+}
+
+// Whether an entry has the fault that it's blamed for, and no earlier one has any.
+pub spec fn is_first_fault<K: Ordered + Copy, V>(page: Page<K, V>, fault: BadPage) -> Bool {
+  at = match fault {
+    :outside_range(index) | :repeated_key(index) => index
+  }
+
+  (key, _) = page.entries.get(at) else return false
+  is_at_fault = match fault {
+    :outside_range(_) => not page.range.has(key)
+    :repeated_key(_) => any j in 0..at { page.entries[j].0 == key }
+  }
+
+  is_at_fault and every i in 0..at {
+    page.range.has(page.entries[i].0) and every j in 0..i { page.entries[j].0 != page.entries[i].0 }
   }
 }
 

@@ -33,7 +33,8 @@ fn call_everything<K: Key + Ordered + Copy + Owned, V: Copy + Owned>(inputs: Inp
   Inputs { changes, page, edge, key, other_key } = inputs
   _ = (Range.only(key), Range<K>.everything(), page.range.has(key), page.range.is_empty())
   _ = (Range.span(key, other_key), Range.between(edge, page.range.high))
-  ranges_have_their_keys(key, key, key)
+  ranges_have_their_keys(key, other_key, key)
+  edges_are_in_order(edge, page.range.low, page.range.high, key)
   _ = absence_is_never_in_doubt(changes, key)
 
   var map = absence_has_a_page(changes, key)
@@ -246,4 +247,17 @@ fn ranges_have_their_keys<K: Ordered + Copy>(first: K, last: K, key: K) {
   claim if first < last {
     Range<K>.between(:after(first), :after(last)).has(key) == (first < key <= last)
   }
+
+  claim Range<K>.between(:start, :before(last)).has(key) == (key < last)
+  claim Range<K>.between(:after(first), :end).has(key) == (first < key)
+}
+
+// The claims and the code also share `Edge.is_below`. It puts the edges in one order, which is that
+// of the keys.
+fn edges_are_in_order<K: Ordered + Copy>(a: Edge<K>, b: Edge<K>, c: Edge<K>, key: K) {
+  claim Int(a.is_below(b)) + Int(a == b) + Int(b.is_below(a)) == 1
+  claim if a.is_below(b) and b.is_below(c) { a.is_below(c) }
+  claim a.is_below(:after(key)) == a.is_below_key(key)
+  claim Edge<K>.before(key).is_below(a) == not a.is_below_key(key)
+  claim not a.is_below(:start) and not Edge<K>.end.is_below(a)
 }

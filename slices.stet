@@ -21,6 +21,10 @@ fn entries_in<K: Key + Ordered + Copy, V>(map: SortedMap<K, V>, range: Range<K>)
     every key: K { not range.has(key) }
   }
 
+  claim if map.is_valid() and range == Range.everything() {
+    result is some(found) and found.entries().size == map.size
+  }
+
   rest = match range.low {
     :start => map.iter()
     :before(key) => map.iter().at_least(key)
@@ -58,6 +62,8 @@ pub fn pairs_in<K: Key + Ordered + Copy + Owned, V: Copy + Owned>(
       every i in 0..j { result[i].0 < result[j].0 }
     }
   }
+
+  claim if map.is_valid() and range == Range.everything() { result.size == map.size }
 
   entries = entries_in(map, range) else return []
   entries.map((key, value) => (key, value))
