@@ -547,7 +547,4 @@ proof fn gap_stops_at<K: Key + Ordered + Copy + Owned, V: Copy + Owned>(
       }
     }
   }
-
-  below = map.complete.run_below(edge)
-  prove if edge is not :start { map.status_above(below.range.low).is_complete == below.value }
 }

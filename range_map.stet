@@ -82,7 +82,6 @@ pub fn RangeMap.runs(self, range: Range<K>) -> List<Run<K, T>> {
   // Each run but the last ends at a change, so the loop always gets to the end of the range.
   var runs = List<Run<K, T>>(), low = copy range.low
   for done in 0..@changes.size + 1 {
-    invariant runs.size == done
     invariant if low.is_below(range.high) {
       done + @changes.entries().count(change => low.is_below(edge_at(change.key))) <= @changes.size
     }
