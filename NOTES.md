@@ -12,7 +12,8 @@
 
 ## Rules that must always hold
 1. A key is called absent only inside a range that's known to be complete.
-2. Asking for the next or the previous entry never skips a gap or an entry.
+2. Asking for the next or the previous entry never skips an entry or a gap, even one that holds no
+   key.
 3. While a range is remembered, an older page can neither overwrite its entries nor bring back
    deleted ones.
 4. Wherever a page isn't older than what's remembered, the map then has just that page's entries.
@@ -20,6 +21,7 @@
    map can't vouch for, with touching ones joined.
 6. Loading, forgetting or marking a range changes nothing outside it, and a refused page changes
    nothing at all.
+7. Every call ends, and none panics unless the map would pass 2^48 entries or range edges.
 
 ## Other rules
 - Revisions are any Ints, and are compared across the whole map, so they have to come from one
@@ -30,4 +32,5 @@
 - A gap from `next` or `previous` is cut off at the edge that was asked about, and a query's gaps at
   the ends of its range.
 - `next` and `previous` never return a stale entry. They return the gap that it's in.
+- A `BadPage` names the first entry that's at fault.
 - An empty range is allowed. It has no entries and no gaps, and changing it does nothing.

@@ -67,20 +67,34 @@ in that range. In a map of a million entries, we measured 0.1 µs for a `get`, a
 page of 50. Answers are copies, so wrap a large value in `Frozen`.
 
 ## What's proved
-- A key is absent only if a page covered it and left it out, and it hasn't since been forgotten or
-  marked stale.
-- `next` and `previous` pass over absent keys alone, and the entry or gap that they return is real.
+- After any history of calls, a key is absent just when the last page that was accepted for it left
+  it out, and it hasn't since been forgotten, marked stale, or marked as changed at a newer revision.
+  A page that was refused or too old doesn't count.
+- `next` and `previous` pass over absent keys alone, and over no gap. The entry or gap that they
+  return is real, and a gap is as long as it can be on that side of the edge.
 - While a key is remembered, an older page can't change its entry or bring back a deleted one.
-- Wherever a page isn't older than what's remembered, the map then has just that page's entries.
-- A query gives just the entries held in its range, in order. Its gaps have just the keys that are
-  unknown or stale, in order, and no two of them touch.
-- Forgetting and marking do what the table says. Neither they nor loading change a key outside their
-  range. Only a bad page is refused, and it changes nothing.
+- Wherever a page isn't older than what's remembered, the map then has just that page's entries, and
+  no gap.
+- A query gives just the entries held in its range, in order, and `size` counts all that are held.
+- Gaps are just the parts of a range that aren't loaded or are marked, and complete ranges are the
+  rest. Each list is in order, and no two of its ranges touch.
+- Forgetting and marking do what the table says. Neither they nor loading change anything outside
+  their range.
+- Only a bad page is refused, and it changes nothing. The failure names its first bad entry, and a
+  fault that this entry has.
+- Every call in the table ends, and none panics, short of an edit that takes the map past 2^48
+  entries or range edges. Running out of memory isn't covered.
 
-The proofs are checked for Text keys and values, and those about a single call for Int too. Other
-types run the same code, and one record key is tested.
+What's said of gaps includes those that hold no key, such as the one between `:after(5)` and
+`:before(6)`.
 
-Only tested: `size`, which entry a `BadPage` blames, printing, and that a gap from
-`next` or `previous` is as long as it can be. The tests compare the map with a plain model, and run
-a million entries through it. That the ranges which the package builds aren't backward is checked at
-run time.
+The proofs are checked for three maps: Int to Text, Text to Text, and a record of a time and an id to
+a record of a text. Other types run the same code, but aren't proved. The proofs rest on the claims of
+Stet's `sorted` package.
+
+`stet add` says that the package has 2 calls of `panic`. Both are that limit of 2^48: one is this
+package's `out_of_room`, and the other is in `sorted`, behind it.
+
+Only tested: the words that ranges, lookups and failures print, that a backward range is refused with
+`BackwardRange`, and that a million entries work. The tests also compare the map with a plain model,
+for numbers, texts and records. Speed and memory were only measured.
