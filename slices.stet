@@ -131,6 +131,17 @@ pub fn remove_in<K: Key + Ordered + Copy + Owned, V>(edit map: SortedMap<K, V>, 
 
   entries = entries_in(map, range) else return
   keys: List<K> = entries.descending().map((key, _) => key)
+
+  // These three steps say where each entry's key went, which saves a long search.
+  prove if map.is_valid() { keys.size == entries.entries().size }
+  prove if map.is_valid() {
+    every i, entry in entries.entries() { keys[keys.size - 1 - i] == entry.key }
+  }
+
+  prove if map.is_valid() {
+    every entry in entries.entries() { keys.has(entry.key) }
+  }
+
   prove if map.is_valid() {
     every key in keys { range.has(key) }
   }
