@@ -1,4 +1,5 @@
 import system { FakeLog, FakeStdout }
+import ../cells { CellRange, small_numbers }
 
 test "the demo only fetches its gaps, and doesn't bring back the deleted message" {
   var stdout = FakeStdout.new()
@@ -11,12 +12,25 @@ test "the demo only fetches its gaps, and doesn't bring back the deleted message
   expect output.ends_with("#10 is unknown\n  #30 is absent\n  #40 is present(The pier)\n")
 }
 
-// What `show_newest` prints.
-fn shown(edit history: PartialMap<Int, Text>, server: Server, count: Int) -> List<Text> {
-  var stdout = FakeStdout.new()
-  with Console = edit stdout { show_newest(edit history, server, count) }
-  stdout.out.utf8_lossy().lines().map(line => "{line.trim()}")
+// A client that prints a line twice is going around in circles, so this stops it.
+type Screen { lines: List<Text> = [] }
+
+Screen is Console {
+  fn print(edit self, line: Str) {
+    if @lines.has(line.trim()) { panic("a line was repeated: {line}") }
+    @lines.push(line.trim())
+  }
+
+  fn line(edit self, _message: LogLine) { panic("the demo only uses `print`") }
 }
+
+fn shown(edit history: PartialMap<Int, Text>, server: Server, count: Int) -> List<Text> {
+  var screen = Screen {}
+  with Console = edit screen { show_newest(edit history, server, count) }
+  screen.lines
+}
+
+const behind = "(the server is behind, so try again later)"
 
 test "a server that's behind is asked once, and what's known is still shown" {
   messages: List<(Int, Text)> = [(10, "Lunch?"), (20, "Where?"), (30, "Pier")]
@@ -25,8 +39,33 @@ test "a server that's behind is asked once, and what's known is still shown" {
   history.mark_stale(Range.span(20, 30))
 
   expect shown(edit history, Server { revision: 1, messages }, 10)
-    == ["(fetching [20, 30))", "(the server is behind, so try again later)", "#30 Pier"]
+    == ["(fetching [20, 30))", behind, "#30 Pier"]
 
   expect shown(edit history, Server { revision: 2, messages }, 10)
     == ["(fetching [20, 30))", "#10 Lunch?", "#20 Where?", "#30 Pier"]
+}
+
+type Revision = Int where 0 <= it <= 3
+
+// Each step loads a range at a revision, and then marks another.
+test "the client fetches no gap twice, and only stops short if the server is behind" (
+  steps: List<(CellRange, Revision, CellRange)>,
+  revision: Revision,
+) {
+  messages: List<(Int, Text)> = List.filled_by(9, id => (id, "hi"))
+  var history = PartialMap<Int, Text>.new()
+  for (loaded, loaded_at, marked) in steps {
+    history.load(Server { revision: loaded_at, messages }.fetch(small_numbers.range(loaded)))
+    history.mark_stale(small_numbers.range(marked))
+  }
+
+  lines = shown(edit history, Server { revision, messages }, messages.size + 1)
+  if steps.all(step => step.1 <= revision) { expect not lines.has(behind) }
+
+  // It shows every message above the last gap that's left, and says so if there is one.
+  gap = history.gaps(Range.everything()).last()
+  above = Range<Int>.between(gap?.high else :start, :end)
+  expect lines.has(behind) == (gap is not none)
+  expect lines.filter(line => line.starts_with("#"))
+    == messages.filter(message => above.has(message.0)).map(message => "#{message.0} hi")
 }
