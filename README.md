@@ -49,6 +49,10 @@ and dates use `span`, or start each page at the edge of the gap that it fills.
 
 If a server cuts a page short, give the page just the range that it did cover, as the demo does.
 
+A page that's too old for a marked range, as a lagging replica's may be, leaves it a gap, and `load`
+doesn't say so. So a loop that fetches gaps has to stop or wait if it gets the same gap again. The
+demo does that too.
+
 ## Calls
 | Call | What it does |
 |-|-|

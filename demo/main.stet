@@ -30,6 +30,12 @@ fn show_newest(edit history: PartialMap<Int, Text>, server: Server, count: Int) 
       :gap(range) => {
         Console.print("  (fetching {range})")
         history.load(server.fetch(range))
+
+        // A page that's too old leaves the gap as it was, and asking again at once would too.
+        if history.previous(edge) == :gap(range) {
+          Console.print("  (the server is behind, so try again later)")
+          break
+        }
       }
       :nothing => break
     }
