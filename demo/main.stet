@@ -68,7 +68,8 @@ fn main() {
   Console.print("Message 40 is edited, and the client marks the recent messages for reloading")
   server.messages[2].1 = "The pier"
   server.revision += 1
-  history.mark_stale(Range.between(:before(40), :end))
+  history.mark_changed(Range.between(:before(40), :end), server.revision)
+  history.load(delayed)  // It's from before the edit, so it can't clear the mark.
   Console.print("  #40 is {history.get(40)}")
   show_newest(edit history, server, 2)
 
