@@ -28,6 +28,7 @@ pub data Inputs<K: Ordered + Copy, V> {
 // Every public function and every rule below has to be reached from here.
 fn call_everything<K: Key + Ordered + Copy + Owned, V: Copy + Owned>(inputs: Inputs<K, V>) {
   claim never panics except [out_of_room]
+  claim before out_of_room(size) { size >= 1 << 48 }
   claim terminates
 
   Inputs { changes, page, edge, key, other_key } = inputs

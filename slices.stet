@@ -171,12 +171,13 @@ pub fn remove_in<K: Key + Ordered + Copy + Owned, V>(edit map: SortedMap<K, V>, 
 // SortedMap panics once it has 2^48 entries, but in a private function, which a claim can't name as
 // an exception. This panics at the same size, in one that it can.
 pub inline fn put_in<K: Key + Ordered, V>(edit map: SortedMap<K, V>, take key: K, take value: V) {
-  if map.size >= Size.max_items() { out_of_room() }
+  if map.size >= Size.max_items() { out_of_room(map.size) }
   put_with_room(edit map, key, value)
 }
 
-pub fn out_of_room() -> never {
-  panic("a PartialMap can't hold more than 2^48 entries or edges")
+// The claims allow this one panic, and proved.stet says at what size.
+pub fn out_of_room(size: Int) -> never {
+  panic("a PartialMap can't hold more than {size} entries or edges")
 }
 
 fn put_with_room<K: Key + Ordered, V>(edit map: SortedMap<K, V>, take key: K, take value: V) {
