@@ -6,7 +6,11 @@
   starts, as `span(1, 6)` and `span(6, 10)` do. A range that ends `:after(5)` and one that starts
   `:before(6)` leave a gap, which an empty page closes.
 - **Which of two pages with the same revision wins?** The one that's loaded later, since it isn't
-  older. That lets a reload clear a mark when the source hasn't changed.
+  older. That lets a reload clear a mark when the source hasn't changed. But if two states of the
+  source can share a revision, as with times in whole seconds, a late page can undo a deletion.
+- **Should `load` say when a page was too old?** It doesn't, and any marked part that the page was
+  too old for stays a gap. So a caller that fetches until there's no gap never stops while its server
+  is behind, unless it notices the same gap again. `load` could return the parts that it turned away.
 - **What's left of a range that's marked for reloading?** It's still remembered, so it keeps its
   entries and still turns older pages away. But it's a gap until it's reloaded.
 
@@ -26,7 +30,6 @@
 ## Other rules
 - Revisions are any Ints, and are compared across the whole map, so they have to come from one
   sequence wherever pages overlap.
-- `load` doesn't report the parts of a page that were too old. Any of them that's marked stays a gap.
 - `mark_changed` also remembers its revision where nothing has been loaded, and `revision_of` then
   returns it. `mark_stale` does nothing there.
 - A gap from `next` or `previous` is cut off at the edge that was asked about, and a query's gaps at

@@ -56,19 +56,20 @@ demo does that too.
 ## Calls
 | Call | What it does |
 |-|-|
-| `load(page)` | Replaces what's in the page's range, except where a newer revision is remembered. Fails with `BadPage` if an entry is outside the range or a key is repeated. |
+| `load(page)` | Replaces what's in the page's range, except where a newer revision is remembered. On a tie, the page that's loaded last wins. Fails with `BadPage` if an entry is outside the range or a key is repeated. |
 | `get(key)` | Returns `:present(value)`, `:absent` or `:unknown`, or `:stale(value)` for an entry that's marked for reloading. |
 | `query(range)` | Returns the `entries` and the `gaps` in a range, in order. An entry that's inside a gap is stale. |
 | `gaps(range)`, `complete_ranges(range)` | Return the parts that are still to be fetched, and the rest. |
 | `next(edge)`, `previous(edge)` | Return the nearest `:entry(key, value)`, or the `:gap(range)` that's in the way, or `:nothing` if there's known to be no more. |
 | `forget(range)` | Drops the entries and the revisions. A page of any age can then be loaded there. |
-| `mark_stale(range)` | Makes the range a gap, but keeps its entries, and still turns older pages away. |
+| `mark_stale(range)` | Makes the range a gap, but keeps its entries, and still turns older pages away. Any other page clears the mark, even one that was already on its way. |
 | `mark_changed(range, revision)` | The same, for when you know the revision of a change. A page from before it can't clear the mark, and a part that already has it isn't marked. |
 | `revision_of(key)`, `size()` | Return the revision that's remembered for a key, and the number of entries held. |
 
 `get`, `next` and `previous` take logarithmic time. The calls on a range also take time for what's
-in that range. In a map of a million entries, we measured 0.1 µs for a `get`, and 20 µs to load a
-page of 50. Answers are copies, so wrap a large value in `Frozen`.
+in that range. In a map of a million entries, we measured 0.1 µs for a `get` in key order, 0.4 µs
+for one out of order, and 20 µs to load a page of 50. Answers are copies, so wrap a large value in
+`Frozen`.
 
 ## What's proved
 - After any history of calls, a key is absent just when the last page that was accepted for it left
