@@ -1,18 +1,7 @@
 # Notes
 
 ## Open questions about the spec
-- **Do 1 through 5 and 6 through 9 touch?** Keys can be of any ordered type, so the map doesn't know
-  that nothing lies between 5 and 6. Two ranges touch when one ends at the edge where the other
-  starts, as `span(1, 6)` and `span(6, 10)` do. A range that ends `:after(5)` and one that starts
-  `:before(6)` leave a gap, which an empty page closes.
-- **Which of two pages with the same revision wins?** The one that's loaded later, since it isn't
-  older. That lets a reload clear a mark when the source hasn't changed. But if two states of the
-  source can share a revision, as with times in whole seconds, a late page can undo a deletion.
-- **Should `load` say when a page was too old?** It doesn't, and any marked part that the page was
-  too old for stays a gap. So a caller that fetches until there's no gap never stops while its server
-  is behind, unless it notices the same gap again. `load` could return the parts that it turned away.
-- **What's left of a range that's marked for reloading?** It's still remembered, so it keeps its
-  entries and still turns older pages away. But it's a gap until it's reloaded.
+None.
 
 ## Rules that must always hold
 1. A key is called absent only inside a range that's known to be complete.
@@ -26,8 +15,25 @@
 6. Loading, forgetting or marking a range changes nothing outside it, and a refused page changes
    nothing at all.
 7. Every call ends, and none panics unless the map would pass 2^48 entries or range edges.
+8. A load names just the places that it turned away: everywhere else in the page's range, the map
+   now has that page's entries and no gap.
+9. The revision that's given with a part is the oldest at which a page would be accepted there.
 
 ## Other rules
+- Ranges touch only where they share an edge, also for whole numbers. So `span(1, 6)` touches
+  `span(6, 10)`, but `:after(5)` and `:before(6)` leave a gap, which an empty page closes.
+- Of two pages with one revision, the one that's loaded later wins. So if two states of the source
+  share a revision, a late page can undo a deletion.
+- A marked range keeps its entries and revisions. Any page that isn't older clears the mark.
+- The parts that `load` turned away are in ascending order, and none is empty or reaches outside the
+  page's range. Touching parts are one part just if they have the same revision.
+- A part is listed whether it's complete or marked, and even if it holds no entry or no key. A tie
+  counts as accepted, and a bad page fails however old it is.
+- A `Neighbor`, an `Edge`, a `View` and a part that was turned away print whenever their keys and
+  values do, as `entry(15, lunch?)`, `before(m)`, `view(entries: [(12, hi)], gaps: [[0, 10)])` and
+  `[10, 15) at 7`.
+- When the demo gives up on a gap, its notice gives the greatest revision among the parts that its
+  last fetch had turned away.
 - Revisions are any Ints, and are compared across the whole map, so they have to come from one
   sequence wherever pages overlap.
 - `mark_changed` also remembers its revision where nothing has been loaded, and `revision_of` then
