@@ -71,6 +71,10 @@ in that range. In a map of a million entries, we measured 0.1 µs for a `get` in
 for one out of order, and 20 µs to load a page of 50. Answers are copies, so wrap a large value in
 `Frozen`.
 
+Every answer prints whenever its keys and values do, as in `entry(15, lunch?)` or
+`view(entries: [(12, hi)], gaps: [[0, 10)])`, and so does an edge, as in `before(m)`. A log line
+quotes it as one field.
+
 ## What's proved
 - After any history of calls, a key is absent just when the last page that was accepted for it left
   it out, and it hasn't since been forgotten, marked stale, or marked as changed at a newer revision.
@@ -100,6 +104,6 @@ Stet's `sorted` package.
 `stet add` says that the package has 2 calls of `panic`. Both are that limit of 2^48: one is this
 package's `out_of_room`, and the other is in `sorted`, behind it.
 
-Only tested: the words that ranges, lookups and failures print, that a backward range is refused with
-`BackwardRange`, and that a million entries work. The tests also compare the map with a plain model,
-for numbers, texts and records. Speed and memory were only measured.
+Only tested: the words that edges, ranges, answers and failures print, that a backward range is
+refused with `BackwardRange`, and that a million entries work. The tests also compare the map with a
+plain model, for numbers, texts and records. Speed and memory were only measured.

@@ -49,9 +49,27 @@ Lookup<V: Shown> is Shown {
 // Both are in ascending order. An entry that lies in a gap is stale.
 pub data View<K: Ordered + Copy, V> { entries: List<(K, V)>, gaps: List<Range<K>> }
 
+View<K: Ordered + Copy + Shown, V: Shown> is Shown {
+  fn text(self) -> Text {
+    // A list of tuples would print its texts in quotes, which the other answers don't.
+    entries = @entries.map(((key, value)) => "({key}, {value})").join(", ")
+    "view(entries: [{entries}], gaps: {@gaps})"
+  }
+}
+
 // What comes first on one side of an edge. `nothing` means that the source is known to have no more
 // entries on that side.
 pub type Neighbor<K: Ordered + Copy, V> = entry(K, V) | gap(Range<K>) | nothing
+
+Neighbor<K: Ordered + Copy + Shown, V: Shown> is Shown {
+  fn text(self) -> Text {
+    match self {
+      :entry(key, value) => "entry({key}, {value})"
+      :gap(range) => "gap({range})"
+      :nothing => "nothing"
+    }
+  }
+}
 
 pub type PartialMap<K: Key + Ordered + Copy + Owned, V: Copy + Owned> {
   entries: SortedMap<K, V>,

@@ -4,6 +4,17 @@
 // A place between keys. `start` is below every key, and `end` is above every key.
 pub type Edge<K> = start | before(K) | after(K) | end
 
+Edge<K: Shown> is Shown {
+  fn text(self) -> Text {
+    match self {
+      :start => "start"
+      :before(key) => "before({key})"
+      :after(key) => "after({key})"
+      :end => "end"
+    }
+  }
+}
+
 // The keys that lie between two edges.
 pub data Range<K: Ordered + Copy> { low: Edge<K>, high: Edge<K> } where not high.is_below(low)
 
