@@ -11,7 +11,8 @@ import me/partmap { Page, PartialMap, Range }
 
 fn main() {
   var chat = PartialMap<Int, Text>.new()
-  chat.load(Page { range: Range.span(10, 20), revision: 7, entries: [(12, "hi"), (15, "lunch?")] })
+  page = Page { range: Range.span(10, 20), revision: 7, entries: [(12, "hi"), (15, "lunch?")] }
+  for part in chat.load(page) { Console.print("too old for {part}") }  // There are none yet.
 
   Console.print("{chat.get(12)} {chat.get(13)} {chat.get(25)}")  // present(hi) absent unknown
 
@@ -20,8 +21,8 @@ fn main() {
   for gap in view.gaps { Console.print("fetch {gap}") }  // [0, 10) and [20, 30)
 
   // A deletion is a page for one key, with no entries. An older page can't undo it.
-  chat.load(Page { range: Range.only(15), revision: 8, entries: [] })
-  chat.load(Page { range: Range.span(10, 20), revision: 7, entries: [(12, "hi"), (15, "lunch?")] })
+  _ = chat.load(Page { range: Range.only(15), revision: 8, entries: [] })
+  for part in chat.load(page) { Console.print("too old for {part}") }  // [15, 15] at 8
 
   match chat.next(:after(12)) {
     :entry(id, text) => Console.print("next is {id}: {text}")
@@ -49,14 +50,27 @@ and dates use `span`, or start each page at the edge of the gap that it fills.
 
 If a server cuts a page short, give the page just the range that it did cover, as the demo does.
 
-A page that's too old for a marked range, as a lagging replica's may be, leaves it a gap, and `load`
-doesn't say so. So a loop that fetches gaps has to stop or wait if it gets the same gap again. The
-demo does that too.
+## Pages that are too old
+`load` returns the parts of the page's range that it turned away, in ascending order. Each is a
+`TurnedAway`, with its `range` and the newer `revision` that's remembered there. Touching parts with
+the same revision are one part. If you don't care, write `_ = chat.load(page)`.
+
+A part that's turned away but complete is no trouble, since the map already has something newer
+there. But a marked part stays a gap until a page has at least the part's revision, which a lagging
+replica's may not. So a loop that fetches gaps has to stop, as the demo's does, or wait:
+
+```stet
+for part in chat.load(page) {
+  for gap in chat.gaps(part.range) { Console.print("fetch {gap} at revision {part.revision}") }
+}
+```
+
+If a part's revision is one that the source will never reach, `forget` its range.
 
 ## Calls
 | Call | What it does |
 |-|-|
-| `load(page)` | Replaces what's in the page's range, except where a newer revision is remembered. On a tie, the page that's loaded last wins. Fails with `BadPage` if an entry is outside the range or a key is repeated. |
+| `load(page)` | Replaces what's in the page's range, except where a newer revision is remembered, and returns the parts that it turned away. On a tie, the page that's loaded last wins. Fails with `BadPage` if an entry is outside the range or a key is repeated. |
 | `get(key)` | Returns `:present(value)`, `:absent` or `:unknown`, or `:stale(value)` for an entry that's marked for reloading. |
 | `query(range)` | Returns the `entries` and the `gaps` in a range, in order. An entry that's inside a gap is stale. |
 | `gaps(range)`, `complete_ranges(range)` | Return the parts that are still to be fetched, and the rest. |

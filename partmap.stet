@@ -18,6 +18,14 @@ pub type BackwardRange = ranges.BackwardRange
 // entries can be in any order.
 pub data Page<K: Ordered + Copy, V> { range: Range<K>, revision: Int, entries: List<(K, V)> }
 
+// A part of a page's range that the page was too old for, and the newer revision that's remembered
+// there. That's the oldest at which a page would be accepted in this part.
+pub data TurnedAway<K: Ordered + Copy> { range: Range<K>, revision: Int }
+
+TurnedAway<K: Ordered + Copy + Shown> is Shown {
+  fn text(self) -> Text { "{@range} at {@revision}" }
+}
+
 // Why a page was refused, with the index of the entry that's at fault.
 pub type BadPage = outside_range(Int) | repeated_key(Int)
 
@@ -246,7 +254,8 @@ pub fn PartialMap.previous(self, edge: Edge<K>) -> Neighbor<K, V> {
 }
 
 // Replaces what the map has in the page's range, except where it remembers a newer revision.
-pub fn PartialMap.load(edit self, take page: Page<K, V>) fails BadPage {
+// Returns those parts, in ascending order. Two of them touch only if their revisions differ.
+pub fn PartialMap.load(edit self, take page: Page<K, V>) -> List<TurnedAway<K>> fails BadPage {
   spec given = old page
 
   claim never panics except [out_of_room]
@@ -291,6 +300,7 @@ pub fn PartialMap.load(edit self, take page: Page<K, V>) fails BadPage {
 
   Page { range, revision, entries } = take page
   runs = @revisions.runs(range)
+  var turned_away = List<TurnedAway<K>>()
   for index, run in runs {
     invariant @entries.is_valid()
     invariant every edge: Edge<K> {
@@ -316,7 +326,11 @@ pub fn PartialMap.load(edit self, take page: Page<K, V>) fails BadPage {
       if run.range.has(key) { range.has(key) and (old self).revision_of(key) == run.value }
     }
 
-    if run.value is some(remembered) and remembered > revision { continue }
+    if run.value is some(remembered) and remembered > revision {
+      turned_away.push(TurnedAway { range: run.range, revision: remembered })
+      continue
+    }
+
     remove_in(edit @entries, run.range)
     @revisions.set(run.range, revision)
     @complete.set(run.range, true)
@@ -348,6 +362,8 @@ pub fn PartialMap.load(edit self, take page: Page<K, V>) fails BadPage {
 
     if @revisions.get(key) == revision { put_in(edit @entries, key, value) }
   }
+
+  turned_away
 }
 
 // Drops all that the map has in a range, to save memory. That includes its revisions, so a page of

@@ -55,7 +55,9 @@ fn apply<K: Key + Ordered + Copy + Owned, V: Copy + Owned>(
   change: Change<K, V>,
 ) {
   match change {
-    :load(page) => map.load(page) catch _ {}
+    :load(page) => {
+      _ = map.load(page) catch _ {}
+    }
     :forget(range) => map.forget(range)
     :mark_stale(range) => map.mark_stale(range)
     :mark_changed(range, revision) => map.mark_changed(range, revision)
@@ -211,7 +213,7 @@ fn older_pages_do_no_harm<K: Key + Ordered + Copy + Owned, V: Copy + Owned>(
     keeps_to(map, page, key)
   }
 
-  map.load(page)
+  _ = map.load(page)
   for index, change in later {
     invariant if is_accepted
         and later[..index].all(done => is_outranked(done, page.revision, key)) {

@@ -29,7 +29,7 @@ fn show_newest(edit history: PartialMap<Int, Text>, server: Server, count: Int) 
       }
       :gap(range) => {
         Console.print("  (fetching {range})")
-        history.load(server.fetch(range))
+        _ = history.load(server.fetch(range))
 
         // A page that's too old leaves the gap as it was, and asking again at once would too.
         if history.previous(edge) == :gap(range) {
@@ -61,15 +61,15 @@ fn main() {
   delayed = server.fetch(Range.everything())
   server.messages.retain(message => message.0 != 30)
   server.revision += 1
-  history.load(Page { range: Range.only(30), revision: server.revision, entries: [] })
-  history.load(delayed)
+  _ = history.load(Page { range: Range.only(30), revision: server.revision, entries: [] })
+  _ = history.load(delayed)
   show_newest(edit history, server, 10)
 
   Console.print("Message 40 is edited, and the client marks the recent messages for reloading")
   server.messages[2].1 = "The pier"
   server.revision += 1
   history.mark_changed(Range.between(:before(40), :end), server.revision)
-  history.load(delayed)  // It's from before the edit, so it can't clear the mark.
+  _ = history.load(delayed)  // It's from before the edit, so it can't clear the mark.
   Console.print("  #40 is {history.get(40)}")
   show_newest(edit history, server, 2)
 

@@ -35,7 +35,7 @@ const behind = "(the server is behind, so try again later)"
 test "a server that's behind is asked once, and what's known is still shown" {
   messages: List<(Int, Text)> = [(10, "Lunch?"), (20, "Where?"), (30, "Pier")]
   var history = PartialMap<Int, Text>.new()
-  history.load(Page { range: Range.everything(), revision: 2, entries: messages })
+  _ = history.load(Page { range: Range.everything(), revision: 2, entries: messages })
   history.mark_stale(Range.span(20, 30))
 
   expect shown(edit history, Server { revision: 1, messages }, 10)
@@ -55,7 +55,7 @@ test "the client fetches no gap twice, and only stops short if the server is beh
   messages: List<(Int, Text)> = List.filled_by(9, id => (id, "hi"))
   var history = PartialMap<Int, Text>.new()
   for (loaded, loaded_at, marked) in steps {
-    history.load(Server { revision: loaded_at, messages }.fetch(small_numbers.range(loaded)))
+    _ = history.load(Server { revision: loaded_at, messages }.fetch(small_numbers.range(loaded)))
     history.mark_stale(small_numbers.range(marked))
   }
 

@@ -29,7 +29,7 @@ fn main() {
   loaded = Range.span(0, page_count * page_width)
 
   time_step("load 20,000 pages in random order, each with its own revision", () => {
-    for index in order { map.load(page_at(index, index)) }
+    for index in order { _ = map.load(page_at(index, index)) }
     map.size() == entry_count and map.complete_ranges(Range.everything()) == [loaded]
   })
 
@@ -58,7 +58,7 @@ fn main() {
     for index in order {
       page = page_at(index, page_count + index)
       map.mark_changed(page.range, page.revision)
-      map.load(page)
+      _ = map.load(page)
     }
 
     map.size() == entry_count and map.gaps(loaded).is_empty()
@@ -67,7 +67,7 @@ fn main() {
   time_step("delete every entry, one at a time", () => {
     for index in order {
       for (key, _) in page_at(index, 0).entries {
-        map.load(Page { range: Range.only(key), revision: page_count * 2, entries: [] })
+        _ = map.load(Page { range: Range.only(key), revision: page_count * 2, entries: [] })
       }
     }
 
@@ -76,15 +76,19 @@ fn main() {
 
   time_step("load an older page over the 1,000,000 deletions", () => {
     entries = List.filled_by(entry_count, i => (i * 2, 0))
-    map.load(Page { range: loaded, revision: page_count * 2 - 1, entries })
+    parts = map.load(Page { range: loaded, revision: page_count * 2 - 1, entries })
     map.size() == 0
+      and parts.size == entry_count
+      and parts.all(part => part.revision == page_count * 2)
   })
 
   time_step("load a newer page of 1,000,000 entries", () => {
     entries = List.filled_by(entry_count, i => (i * 2, 0))
-    map.load(Page { range: loaded, revision: page_count * 2, entries })
-    map.size() == entry_count
+    parts = map.load(Page { range: loaded, revision: page_count * 2, entries })
+    map.size() == entry_count and parts.is_empty()
   })
+
+  time_step("print every entry", () => "{map.query(loaded)}".ends_with("(1999998, 0)], gaps: [])"))
 
   time_step("forget everything", () => {
     map.forget(Range.everything())

@@ -18,8 +18,8 @@ test "a week's missing days are named, and events may share a time" {
     (slot(33, 1), Event { title: "Standup" }),
   ]
 
-  calendar.load(Page { range: days(1, 2), revision: 1, entries })
-  calendar.load(Page { range: days(2, 4), revision: 2, entries: [] })
+  _ = calendar.load(Page { range: days(1, 2), revision: 1, entries })
+  _ = calendar.load(Page { range: days(2, 4), revision: 2, entries: [] })
 
   week = calendar.query(days(0, 7))
   expect week.entries.map(entry => entry.1.title) == ["Standup", "Dentist"]

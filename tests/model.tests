@@ -1,6 +1,6 @@
 // Compares the map with a model that keeps a separate record for each cell of a small world.
 
-import partmap { Lookup, Neighbor, Page, PartialMap, Range, View }
+import partmap { Lookup, Neighbor, Page, PartialMap, Range, TurnedAway, View }
 import ../cells { CellRange, World, cell_count, small_numbers }
 
 // With so few, pages often tie or arrive out of order.
@@ -30,13 +30,14 @@ type Pair<K: Key + Ordered + Copy + Owned> {
   model: List<Cell>,
 }
 
-// Each page's entries have its step's number as their value.
+// Each page's entries have its step's number as their value. The model hasn't taken the step yet.
 fn Pair.apply_to_map(edit self, step: Step, number: Int) {
   match step {
     :load(cells, revision, has_entry) => {
       keys = cells.list().filter(cell => has_entry[cell]).filter_map(cell => @world.keys[cell])
       entries = keys.map(key => (key, number))
-      @map.load(Page { range: @world.range(cells), revision, entries })
+      parts = @map.load(Page { range: @world.range(cells), revision, entries })
+      expect parts == @newer_stretches(cells.list(), revision)
     }
     :forget(cells) => @map.forget(@world.range(cells))
     :mark_stale(cells) => @map.mark_stale(@world.range(cells))
@@ -81,6 +82,18 @@ fn Pair.stretches(self, cells: [Int], is_complete: Bool) -> List<Range<K>> {
   }
 
   ranges
+}
+
+// The longest stretches of these cells that have one revision, where that's newer than a page's.
+fn Pair.newer_stretches(self, cells: [Int], page_revision: Int) -> List<TurnedAway<K>> {
+  var parts = List<TurnedAway<K>>()
+  for run in cells.chunks_by(cell => @model[cell].revision) {
+    if @model[run[0]].revision is some(revision) and page_revision < revision {
+      parts.push(TurnedAway { range: @world.range(CellRange.around(run)), revision })
+    }
+  }
+
+  parts
 }
 
 fn Pair.entry(self, cell: Int) -> (K, Int)? {

@@ -4,7 +4,12 @@ import partmap { Edge, Page, PartialMap, Range }
 
 fn chat() -> PartialMap<Int, Text> {
   var map = PartialMap<Int, Text>.new()
-  map.load(Page { range: Range.span(10, 20), revision: 7, entries: [(12, "hi"), (15, "lunch?")] })
+  _ = map.load(Page {
+    range: Range.span(10, 20),
+    revision: 7,
+    entries: [(12, "hi"), (15, "lunch?")],
+  })
+
   map
 }
 
@@ -27,12 +32,19 @@ test "an edge prints as its case" {
   expect "{Edge<Int>.before(1)} {Edge<Int>.after(-1)}" == "before(1) after(-1)"
 }
 
+test "a part that was turned away prints with its revision" {
+  var words = PartialMap<Text, Text>.new()
+  words.mark_changed(Range.span("a", "m"), 7)
+  parts = words.load(Page { range: Range.everything(), revision: 6, entries: [] })
+  expect "{parts}" == "[[a, m) at 7]"
+}
+
 data Event { title: Text }
 
 test "keys and values print in an answer as they do alone" {
   var days = PartialMap<Text, Event>.new()
   entries: List<(Text, Event)> = [("may 1", Event { title: "Fair" })]
-  days.load(Page { range: Range.span("m", "n"), revision: 1, entries })
+  _ = days.load(Page { range: Range.span("m", "n"), revision: 1, entries })
   expect "{days.previous(:before("n"))}" == `entry(may 1, Event { title: "Fair" })`
   expect "{days.query(Range.span("a", "n"))}"
     == `view(entries: [(may 1, Event { title: "Fair" })], gaps: [[a, m)])`
@@ -40,7 +52,7 @@ test "keys and values print in an answer as they do alone" {
 
 test "an answer goes in a log line as one field, whatever its texts hold" {
   var map = PartialMap<Int, Text>.new()
-  map.load(Page { range: Range.only(1), revision: 1, entries: [(1, "a\nb")] })
+  _ = map.load(Page { range: Range.only(1), revision: 1, entries: [(1, "a\nb")] })
   line: LogLine = "got {map.next(:before(1))} and {map.query(Range.only(1))}"
   expect Str(line) == `got "entry(1, a\x0ab)" and "view(entries: [(1, a\x0ab)], gaps: [])"`
 }
