@@ -29,11 +29,14 @@ fn show_newest(edit history: PartialMap<Int, Text>, server: Server, count: Int) 
       }
       :gap(range) => {
         Console.print("  (fetching {range})")
-        _ = history.load(server.fetch(range))
+        turned_away = history.load(server.fetch(range))
 
         // A page that's too old leaves the gap as it was, and asking again at once would too.
         if history.previous(edge) == :gap(range) {
-          Console.print("  (the server is behind, so try again later)")
+          revision = turned_away.map(part => part.revision).max()
+            else panic("a page that fills none of its gap was turned away")
+
+          Console.print("  (the server is behind revision {revision}, so try again later)")
           break
         }
       }

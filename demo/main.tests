@@ -30,7 +30,9 @@ fn shown(edit history: PartialMap<Int, Text>, server: Server, count: Int) -> Lis
   screen.lines
 }
 
-const behind = "(the server is behind, so try again later)"
+fn behind(revision: Int) -> Text {
+  "(the server is behind revision {revision}, so try again later)"
+}
 
 test "a server that's behind is asked once, and what's known is still shown" {
   messages: List<(Int, Text)> = [(10, "Lunch?"), (20, "Where?"), (30, "Pier")]
@@ -39,10 +41,30 @@ test "a server that's behind is asked once, and what's known is still shown" {
   history.mark_stale(Range.span(20, 30))
 
   expect shown(edit history, Server { revision: 1, messages }, 10)
-    == ["(fetching [20, 30))", behind, "#30 Pier"]
+    == ["(fetching [20, 30))", behind(2), "#30 Pier"]
 
   expect shown(edit history, Server { revision: 2, messages }, 10)
     == ["(fetching [20, 30))", "#10 Lunch?", "#20 Where?", "#30 Pier"]
+}
+
+test "the notice gives the greatest revision, wherever in the gap it is" {
+  var history = PartialMap<Int, Text>.new()
+  history.mark_changed(Range.everything(), 2)
+  history.mark_changed(Range.only(each(10, 20)), 3)
+  history.mark_changed(Range.only(15), 5)
+  expect shown(edit history, Server { revision: 1, messages: [] }, 10)
+    == ["(fetching (start, end))", behind(5)]
+}
+
+test "a page that's only partly turned away still has its messages shown" {
+  messages: List<(Int, Text)> = [(10, "Lunch?"), (30, "Pier")]
+  var history = PartialMap<Int, Text>.new()
+  history.mark_changed(Range.span(15, 20), 2)
+  expect shown(edit history, Server { revision: 1, messages }, 1)
+    == ["(fetching (start, end))", "#30 Pier"]
+
+  expect shown(edit history, Server { revision: 1, messages }, 10)
+    == ["(fetching [15, 20))", behind(2), "#30 Pier"]
 }
 
 type Revision = Int where 0 <= it <= 3
@@ -60,12 +82,20 @@ test "the client fetches no gap twice, and only stops short if the server is beh
   }
 
   lines = shown(edit history, Server { revision, messages }, messages.size + 1)
-  if steps.all(step => step.1 <= revision) { expect not lines.has(behind) }
+  notices = lines.filter(line => line.contains("behind"))
+  if steps.all(step => step.1 <= revision) { expect notices.is_empty() }
 
   // It shows every message above the last gap that's left, and says so if there is one.
   gap = history.gaps(Range.everything()).last()
   above = Range<Int>.between(gap?.high else :start, :end)
-  expect lines.has(behind) == (gap is not none)
+  expect notices.size == Int(gap is not none)
   expect lines.filter(line => line.starts_with("#"))
     == messages.filter(message => above.has(message.0)).map(message => "#{message.0} hi")
+
+  // A server that has reached the notice's revision has none of its page turned away.
+  if gap is some(stuck) {
+    wanted = [1, 2, 3].first_where(newer => notices[0] == behind(newer)) else panic("{notices[0]}")
+    expect wanted > revision
+    expect history.load(Server { revision: wanted, messages }.fetch(stuck)) == []
+  }
 }
