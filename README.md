@@ -98,6 +98,10 @@ quotes it as one field.
 - While a key is remembered, an older page can't change its entry or bring back a deleted one.
 - Wherever a page isn't older than what's remembered, the map then has just that page's entries, and
   no gap.
+- `load` names just the places in the page's range that it turned away. Everywhere else in that
+  range, the map then has the page's entries and no gap. The parts are in order, none is empty, and
+  two touch only if their revisions differ.
+- A part's revision is the oldest at which the next page would be accepted there.
 - A query gives just the entries held in its range, in order, and `size` counts all that are held.
 - Gaps are just the parts of a range that aren't loaded or are marked, and complete ranges are the
   rest. Each list is in order, and no two of its ranges touch.
@@ -108,8 +112,8 @@ quotes it as one field.
 - Every call in the table ends, and none panics, short of an edit that takes the map past 2^48
   entries or range edges. Running out of memory isn't covered.
 
-What's said of gaps includes those that hold no key, such as the one between `:after(5)` and
-`:before(6)`.
+What's said of gaps and parts includes those that hold no key, such as the one between `:after(5)`
+and `:before(6)`.
 
 The proofs are checked for three maps: Int to Text, Text to Text, and a record of a time and an id to
 a record of a text. Other types run the same code, but aren't proved. The proofs rest on the claims of

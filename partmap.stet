@@ -7,7 +7,7 @@ pub module
 
 import sorted { SortedMap }
 import ./range as ranges
-import ./range_map { RangeMap }
+import ./range_map { RangeMap, Run }
 import ./slices { first_in, last_in, out_of_room, pairs_in, put_in, remove_in }
 
 pub type Edge<K> = ranges.Edge<K>
@@ -296,6 +296,20 @@ pub fn PartialMap.load(edit self, take page: Page<K, V>) -> List<TurnedAway<K>> 
       }
   }
 
+  // The answer has just the places that the page was too old for, even those between keys.
+  claim if succeeds {
+    every edge: Edge<K> {
+      (any part in result { part.range.has_above(edge) })
+        == (given.range.has_above(edge) and not (old self).accepts_above(given, edge))
+    }
+  }
+
+  claim if succeeds {
+    every part in result { (old self).remembers(part) }
+  }
+
+  claim if succeeds { are_in_order(result) }
+
   check_entries(page)
 
   Page { range, revision, entries } = take page
@@ -319,6 +333,20 @@ pub fn PartialMap.load(edit self, take page: Page<K, V>) -> List<TurnedAway<K>> 
         @entries.value_of(key) is none
       } else {
         identical(@entries.value_of(key), (old @entries).value_of(key))
+      }
+    }
+
+    invariant every edge: Edge<K> {
+      (any part in turned_away { part.range.has_above(edge) })
+        == (not (old self).accepts_above(given, edge)
+          and any done in runs[..index] { done.range.has_above(edge) })
+    }
+
+    invariant every part in turned_away { (old self).remembers(part) }
+    invariant are_in_order(turned_away)
+    invariant every part in turned_away {
+      every later in runs[index..] {
+        Run { range: part.range, value: some(part.revision) }.precedes(later)
       }
     }
 
@@ -517,6 +545,24 @@ pub spec fn PartialMap.status_above(self, edge: Edge<K>) -> Status {
 
 pub spec fn PartialMap.accepts_above(self, page: Page<K, V>, edge: Edge<K>) -> Bool {
   page.range.has_above(edge) and (@status_above(edge).revision else page.revision) <= page.revision
+}
+
+// Whether a part's revision is the one that's remembered all through it.
+pub spec fn PartialMap.remembers(self, part: TurnedAway<K>) -> Bool {
+  every edge: Edge<K> {
+    if part.range.has_above(edge) { @status_above(edge).revision == part.revision }
+  }
+}
+
+// Whether these parts are in ascending order, with none empty, and touch only if their revisions
+// differ.
+pub spec fn are_in_order<K: Ordered + Copy>(parts: [TurnedAway<K>]) -> Bool {
+  every j, later in parts {
+    not later.range.is_empty() and every i in 0..j {
+      parts[i].range.high.is_below(later.range.low)
+        or (parts[i].range.high == later.range.low and parts[i].revision != later.revision)
+    }
+  }
 }
 
 pub spec fn PartialMap.agrees_with(self, other: PartialMap<K, V>, key: K) -> Bool {

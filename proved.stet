@@ -1,7 +1,7 @@
 // Rules about whole histories of calls, and the types that the package is proved for. This file is
 // only here for its proofs, and the package's users can't import it.
 
-import ./partmap { Edge, Page, PartialMap, Range, is_well_formed }
+import ./partmap { Edge, Page, PartialMap, Range, TurnedAway, is_well_formed }
 import ./slices { out_of_room }
 
 // A generic function is only proved for the types that it's called with. These are a chat's, a
@@ -20,6 +20,7 @@ pub data Event { title: Text }
 pub data Inputs<K: Ordered + Copy, V> {
   changes: List<Change<K, V>>,
   page: Page<K, V>,
+  retry: Page<K, V>,
   edge: Edge<K>,
   key: K,
   other_key: K,
@@ -31,7 +32,7 @@ fn call_everything<K: Key + Ordered + Copy + Owned, V: Copy + Owned>(inputs: Inp
   claim before out_of_room(size) { size >= 1 << 48 }
   claim terminates
 
-  Inputs { changes, page, edge, key, other_key } = inputs
+  Inputs { changes, page, retry, edge, key, other_key } = inputs
   _ = (Range.only(key), Range<K>.everything(), page.range.has(key), page.range.is_empty())
   _ = (Range.span(key, other_key), Range.between(edge, page.range.high))
   ranges_have_their_keys(key, other_key, key)
@@ -40,6 +41,8 @@ fn call_everything<K: Key + Ordered + Copy + Owned, V: Copy + Owned>(inputs: Inp
 
   var map = absence_has_a_page(changes, key)
   older_pages_do_no_harm(edit map, page, changes, key)
+  _ = no_page_is_lost_in_silence(edit map, page, key, edge)
+  _ = waiting_for_a_part_is_just_enough(edit map, page, retry, edge)
   _ = (map.size(), map.get(key), map.revision_of(key), map.next(edge), map.previous(edge))
   _ = (map.query(page.range), map.gaps(page.range), map.complete_ranges(page.range))
 }
@@ -239,6 +242,49 @@ spec fn is_outranked<K: Ordered + Copy, V>(change: Change<K, V>, revision: Int, 
     :forget(range) => not range.has(key)
     :mark_stale(_) | :mark_changed(_, _) => true
   }
+}
+
+// The harm in a silent load is that the caller takes old entries for the page's, or fetches a gap
+// without end. So wherever no part is named, the map has the page's entries and no gap.
+fn no_page_is_lost_in_silence<K: Key + Ordered + Copy + Owned, V: Copy + Owned>(
+  edit map: PartialMap<K, V>,
+  page: Page<K, V>,
+  key: K,
+  edge: Edge<K>,
+) -> List<TurnedAway<K>> {
+  claim succeeds == is_well_formed(page)
+  claim if succeeds and page.range.has(key) and not is_named(result, :before(key)) {
+    map.get(key).is_known() and keeps_to(map, page, key)
+  }
+
+  claim if succeeds and any gap in map.gaps(page.range) { gap.has_above(edge) } {
+    is_named(result, edge)
+  }
+
+  map.load(page)
+}
+
+// The harm in a wrong revision is that the caller waits for it and is turned away again, or waits
+// longer than it has to. This returns the parts of both loads.
+fn waiting_for_a_part_is_just_enough<K: Key + Ordered + Copy + Owned, V: Copy + Owned>(
+  edit map: PartialMap<K, V>,
+  page: Page<K, V>,
+  retry: Page<K, V>,
+  edge: Edge<K>,
+) -> (List<TurnedAway<K>>, List<TurnedAway<K>>) {
+  claim succeeds == (is_well_formed(page) and is_well_formed(retry))
+  claim if succeeds and retry.range.has_above(edge) {
+    every part in result.0 {
+      if part.range.has_above(edge) { is_named(result.1, edge) == (retry.revision < part.revision) }
+    }
+  }
+
+  first = map.load(page)
+  (first, map.load(retry))
+}
+
+spec fn is_named<K: Ordered + Copy>(parts: [TurnedAway<K>], edge: Edge<K>) -> Bool {
+  any part in parts { part.range.has_above(edge) }
 }
 
 // The package's claims are in terms of `Range.has`, so this says what that means. It isn't a lemma,
