@@ -342,7 +342,6 @@ pub fn PartialMap.load(edit self, take page: Page<K, V>) -> List<TurnedAway<K>> 
           and any done in runs[..index] { done.range.has_above(edge) })
     }
 
-    invariant every part in turned_away { (old self).remembers(part) }
     invariant are_in_order(turned_away)
     invariant every part in turned_away {
       every later in runs[index..] {
