@@ -11,7 +11,8 @@ import me/partmap { Page, PartialMap, Range }
 
 fn main() {
   var chat = PartialMap<Int, Text>.new()
-  page = Page { range: Range.span(10, 20), revision: 7, entries: [(12, "hi"), (15, "lunch?")] }
+  entries: List<(Int, Text)> = [(12, "hi"), (15, "lunch?")]
+  page = Page { range: Range.span(10, 20), revision: 7, entries }
   for part in chat.load(page) { Console.print("too old for {part}") }  // There are none yet.
 
   Console.print("{chat.get(12)} {chat.get(13)} {chat.get(25)}")  // present(hi) absent unknown
