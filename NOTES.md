@@ -12,12 +12,18 @@ None.
 4. Wherever a page isn't older than what's remembered, the map then has just that page's entries.
 5. A query gives every entry that the map has in its range, and its gaps are just the parts that the
    map can't vouch for, with touching ones joined.
-6. Loading, forgetting or marking a range changes nothing outside it, and a refused page changes
-   nothing at all.
+6. Loading, forgetting or marking a range changes nothing outside it, and nor does restoring outside
+   the snapshot's pieces. A refused page or snapshot changes nothing at all.
 7. Every call ends, and none panics unless the map would pass 2^48 entries or range edges.
 8. A load names just the places that it turned away: everywhere else in the page's range, the map
    now has that page's entries and no gap.
 9. The revision that's given with a part is the oldest at which a page would be accepted there.
+10. A new map that restores a snapshot knows just what the saved map knew in that range, with the
+    same entries, gaps and revisions, and knows nothing outside it.
+11. Restoring never changes a place for which the map remembers the same revision or a newer one.
+12. A marked piece never makes a key present or absent.
+13. A snapshot's JSON reads back exactly, in this version and in every later one. Text that's cut
+    short or malformed, or has a backward range, fails to read, and never panics.
 
 ## Other rules
 - Ranges touch only where they share an edge, also for whole numbers. So `span(1, 6)` touches
@@ -43,3 +49,14 @@ None.
 - `next` and `previous` never return a stale entry. They return the gap that it's in.
 - A `BadPage` names the first entry that's at fault.
 - An empty range is allowed. It has no entries and no gaps, and changing it does nothing.
+- A snapshot's pieces cover just the places in the saved range where a revision is remembered, even
+  those with no entry or no key. Pieces and entries are in ascending order, and no piece has an empty
+  range. Touching pieces are one just if they have the same revision and the same mark.
+- Where the map remembers an older revision, a complete piece replaces what's there. A marked piece
+  marks the place as changed, and the map keeps its own entries.
+- A snapshot is refused if a piece starts before the previous one ends, has an entry outside its
+  range or repeats a key, however old the piece is. A piece with an empty range has to be in order
+  too, and then does nothing.
+- A `BadSnapshot` names the first piece that's at fault. If that piece has several faults, it gives
+  the early start, or else the first bad entry.
+- Reading JSON doesn't check the pieces' order or their entries. Restoring does.
