@@ -1,6 +1,6 @@
 // Compares the map with a model that keeps a separate record for each cell of a small world.
 
-import partmap { Lookup, Neighbor, Page, PartialMap, Range, TurnedAway, View }
+import partmap { Lookup, Neighbor, Page, PartialMap, Piece, Range, Snapshot, TurnedAway, View }
 import ../cells { CellRange, World, cell_count, small_numbers }
 
 // With so few, pages often tie or arrive out of order.
@@ -101,6 +101,21 @@ fn Pair.entry(self, cell: Int) -> (K, Int)? {
   (@world.key(cell), value)
 }
 
+// A piece for each of the longest stretches of these cells that have one revision and one mark.
+fn Pair.pieces(self, cells: [Int]) -> List<Piece<K, Int>> {
+  var pieces = List<Piece<K, Int>>()
+  for run in cells.chunks_by(cell => (@model[cell].revision, @model[cell].is_complete)) {
+    pieces.push(Piece {
+      range: @world.range(CellRange.around(run)),
+      revision: @model[run[0]].revision else continue,
+      is_complete: @model[run[0]].is_complete,
+      entries: run.filter_map(cell => @entry(cell)),
+    })
+  }
+
+  pieces
+}
+
 fn Pair.expect_same_ranges(self) {
   for low in 0..=cell_count {
     for high in low..=cell_count {
@@ -109,6 +124,7 @@ fn Pair.expect_same_ranges(self) {
       gaps = @stretches(cells.list(), false)
       expect @map.query(@world.range(cells)) == View { entries, gaps }
       expect @map.complete_ranges(@world.range(cells)) == @stretches(cells.list(), true)
+      expect @map.save(@world.range(cells)) == Snapshot { pieces: @pieces(cells.list()) }
     }
   }
 }

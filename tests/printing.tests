@@ -48,6 +48,8 @@ test "keys and values print in an answer as they do alone" {
   expect "{days.previous(:before("n"))}" == `entry(may 1, Event { title: "Fair" })`
   expect "{days.query(Range.span("a", "n"))}"
     == `view(entries: [(may 1, Event { title: "Fair" })], gaps: [[a, m)])`
+
+  expect "{days.save()}" == `snapshot([complete([m, n) at 1: [(may 1, Event { title: "Fair" })])])`
 }
 
 test "an answer goes in a log line as one field, whatever its texts hold" {
