@@ -265,7 +265,7 @@ pub fn PartialMap.load(edit self, take page: Page<K, V>) -> List<TurnedAway<K>> 
   claim terminates
   claim succeeds == is_well_formed(given)
   claim if fails { identical(self, old self) }
-  claim if fails BadPage(fault) { is_first_fault(given, fault) }
+  claim if fails BadPage(fault) { is_first_fault(given.range, given.entries, fault) }
 
   // An older page changes nothing, and nor does any page outside its range.
   claim every key: K {
@@ -313,7 +313,7 @@ pub fn PartialMap.load(edit self, take page: Page<K, V>) -> List<TurnedAway<K>> 
 
   claim if succeeds { are_in_order(result) }
 
-  check_entries(page)
+  check_entries(page.range, page.entries)
 
   Page { range, revision, entries } = take page
   runs = @revisions.runs(range)
@@ -464,38 +464,50 @@ pub fn PartialMap.mark_changed(edit self, range: Range<K>, revision: Int) {
       }
   }
 
-  runs = @revisions.runs(range)
+  advance(edit @revisions, edit @complete, range, revision, false)
+}
+
+// Gives a range this revision and this state, except where it has the same revision or a newer one.
+fn advance<K: Key + Ordered + Copy + Owned>(
+  edit revisions: RangeMap<K, Int?>,
+  edit complete: RangeMap<K, Bool>,
+  range: Range<K>,
+  revision: Int,
+  is_complete: Bool,
+) {
+  runs = revisions.runs(range)
   for index, run in runs {
     invariant every edge: Edge<K> {
-      if not ((old @revisions).value_above(edge) is some(known) and known >= revision)
+      if not ((old revisions).value_above(edge) is some(known) and known >= revision)
           and any done in runs[..index] { done.range.has_above(edge) } {
-        @revisions.value_above(edge) == revision and not @complete.value_above(edge)
+        revisions.value_above(edge) == revision and complete.value_above(edge) == is_complete
       } else {
         edge is :end
-          or (@revisions.value_above(edge) == (old @revisions).value_above(edge)
-            and @complete.value_above(edge) == (old @complete).value_above(edge))
+          or (revisions.value_above(edge) == (old revisions).value_above(edge)
+            and complete.value_above(edge) == (old complete).value_above(edge))
       }
     }
 
     if run.value is some(remembered) and remembered >= revision { continue }
-    @revisions.set(run.range, revision)
-    @complete.set(run.range, false)
+    revisions.set(run.range, revision)
+    complete.set(run.range, is_complete)
   }
 }
 
 // An entry outside the range would have no revision to protect it, and a repeated key has no one
 // value.
-fn check_entries<K: Key + Ordered + Copy + Owned, V>(page: Page<K, V>) fails BadPage {
-  claim succeeds == is_well_formed(page)
-  claim if fails BadPage(fault) { is_first_fault(page, fault) }
+fn check_entries<K: Key + Ordered + Copy + Owned, V>(range: Range<K>, entries: [(K, V)])
+    fails BadPage {
+  claim succeeds == are_well_placed(range, entries)
+  claim if fails BadPage(fault) { is_first_fault(range, entries, fault) }
 
   var seen = Set<K>()
-  for index, (key, _) in page.entries {
+  for index, (key, _) in entries {
     invariant every key_seen in seen {
-      any j in 0..index { page.entries[j].0 == key_seen }
+      any j in 0..index { entries[j].0 == key_seen }
     }
 
-    if not page.range.has(key) { fail :outside_range(index) }
+    if not range.has(key) { fail :outside_range(index) }
     if seen.has(key) { fail :repeated_key(index) }
     seen.add(key)
   }
@@ -503,27 +515,35 @@ fn check_entries<K: Key + Ordered + Copy + Owned, V>(page: Page<K, V>) fails Bad
 
 // The claims above are written in terms of these definitions, which are never compiled.
 
-// Whether each entry is in the page's range, and has a key of its own.
 pub spec fn is_well_formed<K: Ordered + Copy, V>(page: Page<K, V>) -> Bool {
-  every i, entry in page.entries {
-    page.range.has(entry.0) and every j in 0..i { page.entries[j].0 != entry.0 }
+  are_well_placed(page.range, page.entries)
+}
+
+// Whether each entry is in the range, and has a key of its own.
+pub spec fn are_well_placed<K: Ordered + Copy, V>(range: Range<K>, entries: [(K, V)]) -> Bool {
+  every i, entry in entries {
+    range.has(entry.0) and every j in 0..i { entries[j].0 != entry.0 }
   }
 }
 
 // Whether an entry has the fault that it's blamed for, and no earlier one has any.
-pub spec fn is_first_fault<K: Ordered + Copy, V>(page: Page<K, V>, fault: BadPage) -> Bool {
+pub spec fn is_first_fault<K: Ordered + Copy, V>(
+  range: Range<K>,
+  entries: [(K, V)],
+  fault: BadPage,
+) -> Bool {
   at = match fault {
     :outside_range(index) | :repeated_key(index) => index
   }
 
-  (key, _) = page.entries.get(at) else return false
+  (key, _) = entries.get(at) else return false
   is_at_fault = match fault {
-    :outside_range(_) => not page.range.has(key)
-    :repeated_key(_) => any j in 0..at { page.entries[j].0 == key }
+    :outside_range(_) => not range.has(key)
+    :repeated_key(_) => any j in 0..at { entries[j].0 == key }
   }
 
   is_at_fault and every i in 0..at {
-    page.range.has(page.entries[i].0) and every j in 0..i { page.entries[j].0 != page.entries[i].0 }
+    range.has(entries[i].0) and every j in 0..i { entries[j].0 != entries[i].0 }
   }
 }
 

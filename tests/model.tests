@@ -1,7 +1,7 @@
 // Compares the map with a model that keeps a separate record for each cell of a small world.
 
 import partmap { Lookup, Neighbor, Page, PartialMap, Piece, Range, Snapshot, TurnedAway, View }
-import ../cells { CellRange, World, cell_count, small_numbers }
+import ../cells { Border, CellRange, World, cell_count, small_numbers }
 
 // With so few, pages often tie or arrive out of order.
 type Revision = Int where 0 <= it <= 3
@@ -11,6 +11,21 @@ type Step =
   | forget(CellRange)
   | mark_stale(CellRange)
   | mark_changed(CellRange, Revision)
+  | restore(Draft)
+
+// A snapshot that isn't refused. It has a piece between each border and the next one up, unless
+// that's left out.
+data Draft { parts: [DraftPart; 4], has_entry: [Bool; cell_count], as_marked: Bool }
+data DraftPart { border: Border, revision: Revision, is_complete: Bool, is_left_out: Bool }
+
+fn Draft.pieces(self) -> List<(CellRange, DraftPart)> {
+  parts = @parts.sorted_by(part => part.border)
+  all = List.filled_by(parts.size - 1, i => {
+    (CellRange { one: parts[i].border, other: parts[i + 1].border }, parts[i])
+  })
+
+  all.filter(((_, part)) => not part.is_left_out)
+}
 
 data Cell { value: Int? = none, revision: Int? = none, is_complete: Bool = false }
 
@@ -30,18 +45,37 @@ type Pair<K: Key + Ordered + Copy + Owned> {
   model: List<Cell>,
 }
 
-// Each page's entries have its step's number as their value. The model hasn't taken the step yet.
+// The entries of a page or a piece have its step's number as their value.
+fn Pair.entries_for(self, cells: CellRange, has_entry: [Bool], number: Int) -> List<(K, Int)> {
+  keys = cells.list().filter(cell => has_entry[cell]).filter_map(cell => @world.keys[cell])
+  keys.map(key => (key, number))
+}
+
+fn Pair.value_for(self, cell: Int, has_entry: [Bool], number: Int) -> Int? {
+  if has_entry[cell] and @world.keys[cell] is not none { number } else { none }
+}
+
+// The model hasn't taken the step yet.
 fn Pair.apply_to_map(edit self, step: Step, number: Int) {
   match step {
     :load(cells, revision, has_entry) => {
-      keys = cells.list().filter(cell => has_entry[cell]).filter_map(cell => @world.keys[cell])
-      entries = keys.map(key => (key, number))
+      entries = @entries_for(cells, has_entry, number)
       parts = @map.load(Page { range: @world.range(cells), revision, entries })
       expect parts == @newer_stretches(cells.list(), revision)
     }
     :forget(cells) => @map.forget(@world.range(cells))
     :mark_stale(cells) => @map.mark_stale(@world.range(cells))
     :mark_changed(cells, revision) => @map.mark_changed(@world.range(cells), revision)
+    :restore(draft) => {
+      pieces = draft.pieces().map(((cells, part)) => Piece<K, Int> {
+        range: @world.range(cells),
+        revision: part.revision,
+        is_complete: part.is_complete,
+        entries: @entries_for(cells, draft.has_entry, number).reversed(),
+      })
+
+      @map.restore(Snapshot { pieces }, draft.as_marked)
+    }
   }
 }
 
@@ -49,7 +83,7 @@ fn Pair.apply_to_model(edit self, step: Step, number: Int) {
   match step {
     :load(cells, revision, has_entry) => for cell in cells.list() {
       if @model[cell].revision is some(remembered) and revision < remembered { continue }
-      value: Int? = if has_entry[cell] and @world.keys[cell] is not none { number } else { none }
+      value = @value_for(cell, has_entry, number)
       @model[cell] = Cell { value, revision, is_complete: true }
     }
     :forget(cells) => for cell in cells.list() { @model[cell] = Cell {} }
@@ -58,6 +92,22 @@ fn Pair.apply_to_model(edit self, step: Step, number: Int) {
       has_change = @model[cell].revision is some(remembered) and revision <= remembered
       if not has_change {
         @model[cell] = Cell { ..@model[cell], revision, is_complete: false }
+      }
+    }
+    :restore(draft) => for (cells, part) in draft.pieces() {
+      for cell in cells.list() {
+        saved = Cell {
+          value: @value_for(cell, draft.has_entry, number),
+          revision: part.revision,
+          is_complete: part.is_complete and not draft.as_marked,
+        }
+
+        @model[cell] = match @model[cell].revision {
+          none => saved
+          some(remembered) if remembered >= part.revision => @model[cell]
+          some(_) if saved.is_complete => saved
+          some(_) => Cell { ..saved, value: @model[cell].value }
+        }
       }
     }
   }
@@ -161,6 +211,13 @@ fn expect_agreement<K: Key + Ordered + Copy + Owned>(world: World<K>, steps: [St
   }
 
   pair.expect_same_ranges()
+
+  // The model also has to fit a new map that restores what was saved.
+  saved = pair.map.save()
+  pair.map = PartialMap.new()
+  pair.map.restore(saved)
+  pair.expect_same_keys()
+  pair.expect_same_neighbors()
 }
 
 test "the map agrees with the model" (steps: List<Step>) { expect_agreement(small_numbers, steps) }

@@ -1,12 +1,23 @@
 // Saves and restores maps, as an importer would.
 
-import partmap { Page, PartialMap, Range }
+import partmap { BadSnapshot, Page, PartialMap, Piece, Range, Snapshot }
 
 type Chat = PartialMap<Int, Text>
 
 fn page(first: Int, limit: Int, revision: Int, take entries: List<(Int, Text)>) -> Page<Int, Text> {
   Page { range: Range.span(first, limit), revision, entries }
 }
+
+fn complete(
+  first: Int,
+  limit: Int,
+  revision: Int,
+  take entries: List<(Int, Text)>,
+) -> Piece<Int, Text> {
+  Piece { range: Range.span(first, limit), revision, is_complete: true, entries }
+}
+
+fn snapshot(take pieces: List<Piece<Int, Text>>) -> Snapshot<Int, Text> { Snapshot { pieces } }
 
 // It has entries, a deletion, a stale entry, and a change where nothing was loaded.
 fn saved_chat() -> Chat {
@@ -36,4 +47,116 @@ test "a place with no key is saved too" {
   var chat = Chat.new()
   chat.mark_changed(Range.between(:after(5), :before(6)), 3)
   expect "{chat.save()}" == "snapshot([marked((5, 6) at 3: [])])"
+}
+
+test "a new map that restores a range knows nothing outside it" {
+  var chat = Chat.new()
+  chat.restore(saved_chat().save(Range.span(12, 26)))
+  for key in [11, 26] {
+    expect chat.get(key) == :unknown and chat.revision_of(key) is none
+  }
+
+  expect chat.gaps(Range.span(0, 50)) == [Range.span(0, 12), Range.span(24, 50)]
+}
+
+test "each place is settled by itself, and a snapshot loses a tie" {
+  var chat = Chat.new()
+  _ = chat.load(page(0, 14, 6, [(3, "a"), (11, "b")]))
+  _ = chat.load(page(14, 22, 7, [(15, "x"), (18, "y")]))
+  _ = chat.load(page(24, 28, 8, [(26, "z")]))
+  _ = chat.load(page(38, 45, 10, [(39, "w")]))
+  chat.mark_stale(Range.span(18, 22))
+
+  chat.restore(saved_chat().save())
+  expect chat.get(3) == :present("a") and chat.get(12) == :present("hi")
+  expect chat.get(39) == :present("w")
+  expect chat.get(11) == :absent and chat.get(15) == :absent
+  expect chat.get(18) == :stale("y") and chat.get(25) == :unknown
+  expect chat.get(26) == :stale("z") and chat.revision_of(26) == 9
+  expect chat.gaps(Range.span(0, 50))
+    == [Range.span(18, 22), Range.span(24, 38), Range.span(45, 50)]
+
+  before = chat.save()
+  chat.restore(saved_chat().save())
+  expect chat.save() == before
+}
+
+test "a snapshot that's restored as marked vouches for nothing" {
+  var chat = Chat.new()
+  _ = chat.load(page(20, 22, 9, [(21, "new")]))
+  chat.restore(saved_chat().save(), as_marked: true)
+  expect chat.get(12) == :stale("hi") and chat.get(21) == :present("new")
+  expect chat.get(15) == :unknown and chat.revision_of(15) == 8
+  expect chat.gaps(Range.span(10, 40)) == [Range.span(10, 20), Range.span(22, 40)]
+}
+
+test "a mark that's made before restoring loses the saved entries, or is lost itself" {
+  var changed = Chat.new(), stale = Chat.new()
+  changed.mark_changed(Range.span(10, 20), 8)
+  changed.restore(saved_chat().save())
+  expect changed.get(12) == :unknown
+
+  stale.mark_stale(Range.span(10, 20))
+  stale.restore(saved_chat().save())
+  expect stale.get(12) == :present("hi")
+}
+
+test "a bad snapshot changes nothing, and its first bad piece is named" {
+  var chat = Chat.new()
+  first = complete(0, 10, 1, [(3, "a")])
+  expect chat.restore(snapshot([first, complete(9, 20, 1, [])])) fails BadSnapshot {
+    piece: 1,
+    fault: :starts_early,
+  }
+
+  expect chat.restore(snapshot([first, complete(10, 20, 1, [(25, "x")])])) fails BadSnapshot {
+    piece: 1,
+    fault: :outside_range(0),
+  }
+
+  repeating = complete(10, 20, 1, [(12, "x"), (11, "y"), (12, "z")])
+  expect chat.restore(snapshot([first, repeating, first])) fails BadSnapshot {
+    piece: 1,
+    fault: :repeated_key(2),
+  }
+
+  // An empty range has to be in order too, or it would hide that its neighbors overlap.
+  expect chat.restore(snapshot([
+    first,
+    complete(5, 5, 1, []),
+    complete(5, 20, 1, []),
+  ])) fails BadSnapshot { piece: 1, fault: :starts_early }
+
+  expect chat.get(3) == :unknown and chat.save().pieces.is_empty()
+}
+
+test "a bad piece is refused however old it is, and also as marked" {
+  var chat = saved_chat()
+  expect chat.restore(
+    snapshot([complete(10, 20, 1, [(20, "x")])]),
+    as_marked: each(false, true),
+  ) fails BadSnapshot { piece: 0, fault: :outside_range(0) }
+}
+
+test "a refusal says which piece is at fault, and why" {
+  expect "{BadSnapshot { piece: 1, fault: :starts_early }}"
+    == "piece 1 of the snapshot starts before the previous one ends"
+
+  expect "{BadSnapshot { piece: 1, fault: :outside_range(0) }}"
+    == "entry 0 of piece 1 of the snapshot is outside the piece's range"
+
+  expect "{BadSnapshot { piece: 0, fault: :repeated_key(2) }}"
+    == "entry 2 of piece 0 of the snapshot has the key of an earlier one"
+}
+
+test "touching pieces are accepted, and saved as one" {
+  var chat = Chat.new()
+  chat.restore(snapshot([complete(0, 10, 1, [(3, "a")]), complete(10, 20, 1, [])]))
+  expect "{chat.save()}" == "snapshot([complete([0, 20) at 1: [(3, a)])])"
+}
+
+test "empty ranges and entries in any order are accepted" {
+  var chat = Chat.new()
+  chat.restore(snapshot([complete(0, 10, 1, [(7, "b"), (3, "a")]), complete(10, 10, 2, [])]))
+  expect "{chat.save()}" == "snapshot([complete([0, 10) at 1: [(3, a), (7, b)])])"
 }
