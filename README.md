@@ -68,6 +68,49 @@ for part in chat.load(page) {
 
 If a part's revision is one that the source will never reach, `forget` its range.
 
+## Saving and restoring
+`save(range)`, or `save()` for everything, returns a `Snapshot`. That's a list of `pieces`, which you
+can read or build. Each `Piece` has a `range`, a `revision`, `is_complete` (false if it's marked) and
+its `entries`. The pieces cover just the places where a revision is remembered, so they keep
+deletions and stale entries too.
+
+`restore(snapshot)` settles each place in a piece by itself, and reports nothing about those that it
+passes over. So you can start fetching before you've read the file.
+
+| The map remembers | A complete piece | A marked piece |
+|-|-|-|
+| Nothing | Is taken as it is | Is taken as it is, so its entries are stale |
+| An older revision | Replaces what's there | Marks the place as changed at its revision, and the map keeps its own entries |
+| The same revision, or a newer one | Changes nothing | Changes nothing |
+
+**Restore before you mark anything as changed.** `mark_changed` remembers its revision even where
+nothing is loaded. An older piece then loses to it, and you'd have no entries to show there, where
+you could have had stale ones. And `mark_stale` does nothing where nothing is loaded, so a snapshot
+that's restored afterward would be trusted there.
+
+If you don't trust what you saved, write `restore(snapshot, as_marked: true)`, which restores every
+piece as if it were marked. Their revisions still turn older pages away.
+
+A snapshot is refused whole, with `BadSnapshot`, if a piece starts before the previous one ends, has
+an entry outside its range, or repeats a key. The failure has the first such `piece`, counting from
+0, and its `fault`.
+
+### The saved form
+A snapshot is `Json` whenever its keys and values are. Later versions will still read this form:
+
+```json
+{"pieces":[
+  {"range":{"low":"start","high":{"before":15}},"revision":7,"is_complete":true,"entries":[[12,"hi"]]},
+  {"range":{"low":{"after":20},"high":"end"},"revision":9,"is_complete":false,"entries":[]}
+]}
+```
+
+An edge is `"start"`, `{"before":key}`, `{"after":key}` or `"end"`, and an entry is `[key,value]`.
+Every field is required. Text that's cut short or malformed, or has a backward range, fails with a
+`json.Error`. Revisions and Ints are plain numbers, which Stet reads exactly, though JavaScript
+rounds them past 2^53. It's a saved type, so run `stet accept` before you release a program that
+writes one. Stet then checks that changes to your own keys and values can still read old files.
+
 ## Calls
 | Call | What it does |
 |-|-|
@@ -79,6 +122,7 @@ If a part's revision is one that the source will never reach, `forget` its range
 | `forget(range)` | Drops the entries and the revisions. A page of any age can then be loaded there. |
 | `mark_stale(range)` | Makes the range a gap, but keeps its entries, and still turns older pages away. Any other page clears the mark, even one that was already on its way. |
 | `mark_changed(range, revision)` | The same, for when you know the revision of a change. A page from before it can't clear the mark, and a part that already has it isn't marked. |
+| `save(range)`, `restore(snapshot)` | Copy what's known of a range, and take it back, as above. |
 | `revision_of(key)`, `size()` | Return the revision that's remembered for a key, and the number of entries held. |
 
 `get`, `next` and `previous` take logarithmic time. The calls on a range also take time for what's

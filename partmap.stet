@@ -7,6 +7,7 @@ pub module
 
 part snapshots
 
+import json { Json }
 import sorted { SortedMap }
 import ./range as ranges
 import ./range_map { RangeMap, Run }

@@ -1,7 +1,8 @@
 // Rules about whole histories of calls, and the types that the package is proved for. This file is
 // only here for its proofs, and the package's users can't import it.
 
-import ./partmap { Edge, Page, PartialMap, Range, TurnedAway, is_well_formed }
+import json
+import ./partmap { Edge, Page, PartialMap, Range, Snapshot, TurnedAway, is_well_formed }
 import ./slices { out_of_room }
 
 // A generic function is only proved for the types that it's called with. These are a chat's, a
@@ -11,6 +12,25 @@ pub fn prove_for_numbers(inputs: Inputs<Int, Text>) { call_everything(inputs) }
 pub fn prove_for_texts(inputs: Inputs<Text, Text>) { call_everything(inputs) }
 
 pub fn prove_for_records(inputs: Inputs<Slot, Event>) { call_everything(inputs) }
+
+// These also give `stet accept proved.stet` the types whose saved form it records.
+pub fn numbers_read_back(snapshot: Snapshot<Int, Text>) -> Snapshot<Int, Text> {
+  claim succeeds and result == snapshot
+
+  json.decode_saved<Snapshot<Int, Text>>(json.encode(snapshot))
+}
+
+pub fn texts_read_back(snapshot: Snapshot<Text, Text>) -> Snapshot<Text, Text> {
+  claim succeeds and result == snapshot
+
+  json.decode_saved<Snapshot<Text, Text>>(json.encode(snapshot))
+}
+
+pub fn records_read_back(snapshot: Snapshot<Slot, Event>) -> Snapshot<Slot, Event> {
+  claim succeeds and result == snapshot
+
+  json.decode_saved<Snapshot<Slot, Event>>(json.encode(snapshot))
+}
 
 pub data Slot { starts: Moment, id: Int }
 Slot is Ordered

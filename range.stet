@@ -1,8 +1,12 @@
 // Ranges of keys. Each end of a range is an edge, which lies between keys and never on one, so
 // inclusive, exclusive and unbounded ends all follow the same rules.
 
+import json { Json }
+
 // A place between keys. `start` is below every key, and `end` is above every key.
 pub type Edge<K> = start | before(K) | after(K) | end
+
+pub Edge<K: Json> is Json
 
 Edge<K: Shown> is Shown {
   fn text(self) -> Text {
@@ -17,6 +21,8 @@ Edge<K: Shown> is Shown {
 
 // The keys that lie between two edges.
 pub data Range<K: Ordered + Copy> { low: Edge<K>, high: Edge<K> } where not high.is_below(low)
+
+pub Range<K: Ordered + Copy + Json> is Json
 
 // Prints as an interval, such as `[10, 20)` or `(start, 30]`.
 Range<K: Ordered + Copy + Shown> is Shown {

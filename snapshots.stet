@@ -4,6 +4,9 @@ part of partmap
 // What a map knew of a range.
 pub data Snapshot<K: Ordered + Copy, V> { pieces: List<Piece<K, V>> }
 
+// The names of these types' fields, and those of Range and Edge, are in people's saved files.
+pub Snapshot<K: Ordered + Copy + Json, V: Json> is Json { is_saved = true }
+
 Snapshot<K: Ordered + Copy + Shown, V: Shown> is Shown {
   fn text(self) -> Text { "snapshot([{@pieces.map(piece => "{piece}").join(", ")}])" }
 }
@@ -15,6 +18,8 @@ pub data Piece<K: Ordered + Copy, V> {
   is_complete: Bool,
   entries: List<(K, V)>,
 }
+
+pub Piece<K: Ordered + Copy + Json, V: Json> is Json
 
 Piece<K: Ordered + Copy + Shown, V: Shown> is Shown {
   fn text(self) -> Text {

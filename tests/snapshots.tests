@@ -20,7 +20,7 @@ fn complete(
 fn snapshot(take pieces: List<Piece<Int, Text>>) -> Snapshot<Int, Text> { Snapshot { pieces } }
 
 // It has entries, a deletion, a stale entry, and a change where nothing was loaded.
-fn saved_chat() -> Chat {
+pub fn saved_chat() -> PartialMap<Int, Text> {
   var chat = Chat.new()
   _ = chat.load(page(10, 20, 7, [(12, "hi"), (15, "lunch?")]))
   _ = chat.load(Page { range: Range.only(15), revision: 8, entries: [] })
