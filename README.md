@@ -74,6 +74,31 @@ can read or build. Each `Piece` has a `range`, a `revision`, `is_complete` (fals
 its `entries`. The pieces cover just the places where a revision is remembered, so they keep
 deletions and stale entries too.
 
+This program saves to a file, and restores from it the next time it runs. If your package.stet limits
+what it may access, add `may edit chat.json` there.
+
+```stet
+import io
+import json
+import me/partmap { Page, PartialMap, Range, Snapshot }
+
+fn main() {
+  var chat = PartialMap<Int, Text>.new()
+  restore_from(edit chat, "chat.json")
+  Console.print("{chat.get(12)} {chat.get(15)}")  // unknown unknown, and next time present(hi) absent
+
+  entries: List<(Int, Text)> = [(12, "hi"), (15, "lunch?")]
+  _ = chat.load(Page { range: Range.span(10, 20), revision: 7, entries })
+  _ = chat.load(Page { range: Range.only(15), revision: 8, entries: [] })
+  io.save("chat.json", json.encode(chat.save()))
+}
+
+fn restore_from(edit chat: PartialMap<Int, Text>, file: Path) {
+  text = io.read(file) catch io.Error { reason: :missing, .. } { return }  // It's the first run.
+  chat.restore(json.decode_saved<Snapshot<Int, Text>>(text))
+}
+```
+
 `restore(snapshot)` settles each place in a piece by itself, and reports nothing about those that it
 passes over. So you can start fetching before you've read the file.
 

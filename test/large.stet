@@ -1,6 +1,7 @@
 // Runs each operation on a map of a million entries, checks the answers and prints the times.
 
-import partmap { Edge, Page, PartialMap, Range }
+import json
+import partmap { Edge, Page, PartialMap, Range, Snapshot }
 import random
 
 const entry_count = 1_000_000
@@ -54,6 +55,29 @@ fn main() {
 
   time_step("query everything", () => map.query(loaded).entries.size == entry_count)
 
+  var restored = PartialMap<Int, Int>.new()
+  time_step("save everything, write it as JSON, read it and restore it, in under 10 s", () => {
+    start = Clock.monotonic()
+    restored.restore(json.decode_saved<Snapshot<Int, Int>>(json.encode(map.save())))
+    Clock.monotonic() - start < 10s
+  })
+
+  time_step("compare their snapshots", () => {
+    saved = map.save()
+    saved.pieces.size == page_count and restored.save() == saved
+  })
+
+  // This would take minutes if each call took time for the whole map.
+  time_step("save each page's range, and restore it as newer", () => {
+    for index in order {
+      var saved = map.save(page_at(index, 0).range)
+      saved.pieces[0].revision += 1
+      restored.restore(saved)
+    }
+
+    restored.size() == entry_count and restored.revision_of(0) == 1
+  })
+
   time_step("mark and reload every page", () => {
     for index in order {
       page = page_at(index, page_count + index)
@@ -72,6 +96,11 @@ fn main() {
     }
 
     map.size() == 0
+  })
+
+  time_step("save the 1,000,000 deletions as JSON, and restore them over their entries", () => {
+    restored.restore(json.decode_saved<Snapshot<Int, Int>>(json.encode(map.save())))
+    restored.size() == 0
   })
 
   time_step("load an older page over the 1,000,000 deletions", () => {
