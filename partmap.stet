@@ -96,6 +96,15 @@ pub type PartialMap<K: Key + Ordered + Copy + Owned, V: Copy + Owned> {
 }
   claim @entries.is_valid()
 
+  // Nothing is known where no revision is remembered, so a snapshot can leave those places out.
+  claim every edge: Edge<K> {
+    if edge is not :end and @complete.value_above(edge) { @revisions.value_above(edge) is not none }
+  }
+
+  claim every key: K {
+    if @entries.value_of(key) is not none { @revisions.get(key) is not none }
+  }
+
 // Returns a map in which every key is unknown.
 pub fn PartialMap.new() -> PartialMap<K, V> {
   claim never panics
@@ -476,6 +485,17 @@ fn advance<K: Key + Ordered + Copy + Owned>(
   revision: Int,
   is_complete: Bool,
 ) {
+  claim every edge: Edge<K> {
+    if range.has_above(edge)
+        and not ((old revisions).value_above(edge) is some(known) and known >= revision) {
+      revisions.value_above(edge) == revision and complete.value_above(edge) == is_complete
+    } else {
+      edge is :end
+        or (revisions.value_above(edge) == (old revisions).value_above(edge)
+          and complete.value_above(edge) == (old complete).value_above(edge))
+    }
+  }
+
   runs = revisions.runs(range)
   for index, run in runs {
     invariant every edge: Edge<K> {

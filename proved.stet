@@ -65,6 +65,7 @@ fn call_everything<K: Key + Ordered + Copy + Owned, V: Copy + Owned>(inputs: Inp
   _ = waiting_for_a_part_is_just_enough(edit map, page, retry, edge)
   _ = (map.size(), map.get(key), map.revision_of(key), map.next(edge), map.previous(edge))
   _ = (map.query(page.range), map.gaps(page.range), map.complete_ranges(page.range))
+  map.restore(map.save(page.range))
 }
 
 pub type Change<K: Ordered + Copy, V> =

@@ -48,38 +48,176 @@ BadSnapshot is Shown {
 // Copies the places in a range where a revision is remembered. Pieces and entries are in ascending
 // order, and two pieces touch only if their revisions or their marks differ.
 pub fn PartialMap.save(self, range: Range<K> = Range.everything()) -> Snapshot<K, V> {
+  claim never panics
+  claim terminates
+  claim every edge: Edge<K> {
+    (any piece in result.pieces { piece.range.has_above(edge) })
+      == (range.has_above(edge) and @status_above(edge).revision is not none)
+  }
+
+  claim every piece in result.pieces { @is_copied_in(piece) }
+  claim are_joined(result.pieces)
+
   var pieces = List<Piece<K, V>>()
-  for remembered in @revisions.runs(range) {
-    revision = remembered.value else continue
-    for run in @complete.runs(remembered.range) {
-      entries = pairs_in(@entries, run.range)
-      pieces.push(Piece { range: run.range, revision, is_complete: run.value, entries })
+  runs = @revisions.runs(range)
+  for index, remembered in runs {
+    invariant every edge: Edge<K> {
+      (any piece in pieces { piece.range.has_above(edge) })
+        == any done in runs[..index] { done.range.has_above(edge) and done.value is not none }
     }
+
+    invariant every piece in pieces { @is_copied_in(piece) }
+    invariant are_joined(pieces)
+    invariant every piece in pieces {
+      every later in runs[index..] {
+        Run { range: piece.range, value: some(piece.revision) }.precedes(later)
+      }
+    }
+
+    revision = remembered.value else continue
+    pieces.append(@pieces_at(remembered.range, revision))
   }
 
   Snapshot { pieces }
+}
+
+// Splits a range that has one revision into its complete and its marked pieces.
+fn PartialMap.pieces_at(self, range: Range<K>, revision: Int) -> List<Piece<K, V>> {
+  proved require every edge: Edge<K> {
+    if range.has_above(edge) { @revisions.value_above(edge) == revision }
+  }
+
+  claim every edge: Edge<K> {
+    (any piece in result { piece.range.has_above(edge) }) == range.has_above(edge)
+  }
+
+  claim every piece in result {
+    piece.revision == revision
+      and not piece.range.low.is_below(range.low)
+      and not range.high.is_below(piece.range.high)
+  }
+
+  claim every piece in result { @is_copied_in(piece) }
+  claim are_joined(result)
+
+  @complete.runs(range).map(run => Piece<K, V> {
+    range: run.range,
+    revision,
+    is_complete: run.value,
+    entries: pairs_in(@entries, run.range),
+  })
 }
 
 // Takes a snapshot back, except where the map remembers the same revision or a newer one. With
 // `as_marked`, every piece is restored as if it were marked.
 pub fn PartialMap.restore(edit self, take snapshot: Snapshot<K, V>, as_marked: Bool = false)
     fails BadSnapshot {
+  spec given = (old snapshot).pieces
+
+  claim never panics except [out_of_room]
+  claim terminates
+  claim succeeds == are_restorable(given)
+  claim if fails { identical(self, old self) }
+  claim if fails BadSnapshot(bad) { is_first_bad_piece(given, bad) }
+
+  // Each place in a piece is settled by itself, even one between keys.
+  claim if succeeds {
+    every piece in given {
+      @has_settled(old self, piece, piece.is_complete and not as_marked)
+    }
+  }
+
+  // Nothing changes outside the pieces.
+  claim every key: K {
+    if not given.any(piece => piece.range.has(key)) { @agrees_with(old self, key) }
+  }
+
+  claim every edge: Edge<K> {
+    if not any piece in given { piece.range.has_above(edge) } {
+      @status_above(edge) == (old self).status_above(edge)
+    }
+  }
+
   check_pieces(snapshot.pieces)
-  for piece in take snapshot.pieces {
+  for index, piece in take snapshot.pieces {
+    invariant every done in given[..index] {
+      @has_settled(old self, done, done.is_complete and not as_marked)
+    }
+
+    invariant every key: K {
+      if not given[..index].any(done => done.range.has(key)) { @agrees_with(old self, key) }
+    }
+
+    invariant every edge: Edge<K> {
+      if not any done in given[..index] { done.range.has_above(edge) } {
+        @status_above(edge) == (old self).status_above(edge)
+      }
+    }
+
     is_complete = piece.is_complete and not as_marked
     @restore_piece(Piece { ..piece, is_complete })
   }
 }
 
 fn PartialMap.restore_piece(edit self, take piece: Piece<K, V>) {
+  spec given = old piece
+
+  proved require are_well_placed(piece.range, piece.entries)
+  claim @has_settled(old self, given, given.is_complete)
+  claim every key: K {
+    if not given.range.has(key) { @agrees_with(old self, key) }
+  }
+
+  claim every edge: Edge<K> {
+    if not given.range.has_above(edge) { @status_above(edge) == (old self).status_above(edge) }
+  }
+
   Piece { range, revision, is_complete, entries } = take piece
 
   // The entries go first, since the old revisions say where they belong.
-  for run in @revisions.runs(range) {
+  runs = @revisions.runs(range)
+  for index, run in runs {
+    invariant @entries.is_valid()
+    invariant every key: K {
+      if replaces_entries(@revisions.get(key), revision, is_complete)
+          and any done in runs[..index] { done.range.has(key) } {
+        @entries.value_of(key) is none
+      } else {
+        identical(@entries.value_of(key), (old @entries).value_of(key))
+      }
+    }
+
+    prove every key: K {
+      if run.range.has(key) { range.has(key) and @revisions.get(key) == run.value }
+    }
+
     if replaces_entries(run.value, revision, is_complete) { remove_in(edit @entries, run.range) }
   }
 
-  for (key, value) in take entries {
+  prove every key: K {
+    if range.has(key) and replaces_entries(@revisions.get(key), revision, is_complete) {
+      @entries.value_of(key) is none
+    } else {
+      identical(@entries.value_of(key), (old @entries).value_of(key))
+    }
+  }
+
+  spec cleared = @entries
+  for index, (key, value) in take entries {
+    invariant @entries.is_valid()
+    invariant every entry in given.entries[..index] {
+      if replaces_entries(@revisions.get(entry.0), revision, is_complete) {
+        identical(@entries.value_of(entry.0), some(entry.1))
+      }
+    }
+
+    invariant every other: K {
+      if not (replaces_entries(@revisions.get(other), revision, is_complete)
+          and given.has_entry(other)) {
+        identical(@entries.value_of(other), cleared.value_of(other))
+      }
+    }
+
     if replaces_entries(@revisions.get(key), revision, is_complete) {
       put_in(edit @entries, key, value)
     }
@@ -96,7 +234,12 @@ fn replaces_entries(remembered: Int?, revision: Int, is_complete: Bool) -> Bool 
 
 // Pieces that overlap would give a place two states.
 fn check_pieces<K: Key + Ordered + Copy + Owned, V>(pieces: [Piece<K, V>]) fails BadSnapshot {
+  claim succeeds == are_restorable(pieces)
+  claim if fails BadSnapshot(bad) { is_first_bad_piece(pieces, bad) }
+
   for index, piece in pieces {
+    invariant every j in 0..index { is_restorable(pieces, j) }
+
     if index > 0 and piece.range.low.is_below(pieces[index - 1].range.high) {
       fail BadSnapshot { piece: index, fault: :starts_early }
     }
@@ -110,4 +253,113 @@ fn check_pieces<K: Key + Ordered + Copy + Owned, V>(pieces: [Piece<K, V>]) fails
       fail BadSnapshot { piece: index, fault }
     }
   }
+}
+
+// The claims above are written in terms of these definitions, which are never compiled.
+
+pub spec fn Piece.has_entry(self, key: K) -> Bool {
+  any entry in @entries { entry.0 == key }
+}
+
+// Whether a piece has the map's state all through its range, and just its entries there, in order.
+pub spec fn PartialMap.is_copied_in(self, piece: Piece<K, V>) -> Bool {
+  (every edge: Edge<K> {
+    if piece.range.has_above(edge) {
+      @status_above(edge) == Status { is_complete: piece.is_complete, revision: piece.revision }
+    }
+  })
+    and (every (key, value) in piece.entries {
+      piece.range.has(key) and identical(@get(key).held(), some(value))
+    })
+    and (every key: K {
+      if piece.range.has(key) and @get(key).held() is not none { piece.has_entry(key) }
+    })
+    and every j in 0..piece.entries.size {
+      every i in 0..j { piece.entries[i].0 < piece.entries[j].0 }
+    }
+}
+
+// Whether these pieces are in ascending order, with none empty, and touch only if their revisions
+// or their marks differ.
+pub spec fn are_joined<K: Ordered + Copy, V>(pieces: [Piece<K, V>]) -> Bool {
+  every j, later in pieces {
+    not later.range.is_empty() and every i in 0..j {
+      pieces[i].range.high.is_below(later.range.low)
+        or (pieces[i].range.high == later.range.low
+          and (pieces[i].revision != later.revision or pieces[i].is_complete != later.is_complete))
+    }
+  }
+}
+
+pub spec fn are_restorable<K: Ordered + Copy, V>(pieces: [Piece<K, V>]) -> Bool {
+  every at in 0..pieces.size { is_restorable(pieces, at) }
+}
+
+// Whether a piece has no bad entry, and no earlier piece ends after it starts.
+pub spec fn is_restorable<K: Ordered + Copy, V>(pieces: [Piece<K, V>], at: Int) -> Bool {
+  piece = pieces.get(at) else return false
+  are_well_placed(piece.range, piece.entries)
+    and every i in 0..at { not piece.range.low.is_below(pieces[i].range.high) }
+}
+
+// Whether a piece has the fault that it's blamed for, and no earlier one has any.
+pub spec fn is_first_bad_piece<K: Ordered + Copy, V>(
+  pieces: [Piece<K, V>],
+  bad: BadSnapshot,
+) -> Bool {
+  piece = pieces.get(bad.piece) else return false
+  is_at_fault = match bad.fault {
+    :starts_early => bad.piece > 0 and piece.range.low.is_below(pieces[bad.piece - 1].range.high)
+    :outside_range(index) => is_first_fault(piece.range, piece.entries, :outside_range(index))
+    :repeated_key(index) => is_first_fault(piece.range, piece.entries, :repeated_key(index))
+  }
+
+  is_at_fault and every at in 0..bad.piece { is_restorable(pieces, at) }
+}
+
+// Whether each place in a piece is as restoring should leave it, if the piece counts as complete or
+// as marked.
+pub spec fn PartialMap.has_settled(
+  self,
+  before: PartialMap<K, V>,
+  piece: Piece<K, V>,
+  is_complete: Bool,
+) -> Bool {
+  (every key: K {
+    if piece.range.has(key) { @has_settled_key(before, piece, is_complete, key) }
+  })
+    and every edge: Edge<K> {
+      if piece.range.has_above(edge) {
+        was = before.status_above(edge)
+        @status_above(edge)
+          == if was.revision is some(known) and known >= piece.revision {
+            was
+          } else {
+            Status { is_complete, revision: piece.revision }
+          }
+      }
+    }
+}
+
+pub spec fn PartialMap.has_settled_key(
+  self,
+  before: PartialMap<K, V>,
+  piece: Piece<K, V>,
+  is_complete: Bool,
+  key: K,
+) -> Bool {
+  match before.revision_of(key) {
+    some(known) if known >= piece.revision => @agrees_with(before, key)
+    some(_) if not is_complete =>
+      @revision_of(key) == piece.revision and is_marked(before.get(key), @get(key))
+    else => @revision_of(key) == piece.revision
+      and @get(key).is_known() == is_complete
+      and piece.gives(key, @get(key).held())
+  }
+}
+
+// Whether this is the piece's value for a key, or is none if the piece has no entry for it.
+pub spec fn Piece.gives(self, key: K, held: V?) -> Bool {
+  value = held else return not @has_entry(key)
+  any entry in @entries { entry.0 == key and identical(entry.1, value) }
 }
