@@ -2,7 +2,7 @@
 // only here for its proofs, and the package's users can't import it.
 
 import json
-import ./partmap { Edge, Page, PartialMap, Range, Snapshot, TurnedAway, is_well_formed }
+import ./partmap { Edge, Page, PartialMap, Range, Snapshot, Status, TurnedAway, is_well_formed }
 import ./slices { out_of_room }
 
 // A generic function is only proved for the types that it's called with. These are a chat's, a
@@ -41,6 +41,8 @@ pub data Inputs<K: Ordered + Copy, V> {
   changes: List<Change<K, V>>,
   page: Page<K, V>,
   retry: Page<K, V>,
+  snapshot: Snapshot<K, V>,
+  as_marked: Bool,
   edge: Edge<K>,
   key: K,
   other_key: K,
@@ -52,7 +54,7 @@ fn call_everything<K: Key + Ordered + Copy + Owned, V: Copy + Owned>(inputs: Inp
   claim before out_of_room(size) { size >= 1 << 48 }
   claim terminates
 
-  Inputs { changes, page, retry, edge, key, other_key } = inputs
+  Inputs { changes, page, retry, snapshot, as_marked, edge, key, other_key } = inputs
   _ = (Range.only(key), Range<K>.everything(), page.range.has(key), page.range.is_empty())
   _ = (Range.span(key, other_key), Range.between(edge, page.range.high))
   ranges_have_their_keys(key, other_key, key)
@@ -65,7 +67,9 @@ fn call_everything<K: Key + Ordered + Copy + Owned, V: Copy + Owned>(inputs: Inp
   _ = waiting_for_a_part_is_just_enough(edit map, page, retry, edge)
   _ = (map.size(), map.get(key), map.revision_of(key), map.next(edge), map.previous(edge))
   _ = (map.query(page.range), map.gaps(page.range), map.complete_ranges(page.range))
-  map.restore(map.save(page.range))
+  _ = a_new_map_knows_what_was_saved(map, page.range, key, edge)
+  a_snapshot_is_never_news(edit map, snapshot, as_marked, key, edge)
+  a_marked_piece_vouches_for_nothing(edit map, snapshot, as_marked, key)
 }
 
 pub type Change<K: Ordered + Copy, V> =
@@ -306,6 +310,80 @@ fn waiting_for_a_part_is_just_enough<K: Key + Ordered + Copy + Owned, V: Copy + 
 
 spec fn is_named<K: Ordered + Copy>(parts: [TurnedAway<K>], edge: Edge<K>) -> Bool {
   any part in parts { part.range.has_above(edge) }
+}
+
+// What was saved is never refused, and it tells a new map all that was known of the range, and
+// nothing else.
+fn a_new_map_knows_what_was_saved<K: Key + Ordered + Copy + Owned, V: Copy + Owned>(
+  saved: PartialMap<K, V>,
+  range: Range<K>,
+  key: K,
+  edge: Edge<K>,
+) -> PartialMap<K, V> {
+  claim succeeds
+    and if range.has(key) {
+      result.agrees_with(saved, key)
+    } else {
+      result.get(key) is :unknown and result.revision_of(key) is none
+    }
+
+  claim succeeds
+    and result.status_above(edge)
+      == if range.has_above(edge) { saved.status_above(edge) } else { Status {} }
+
+  var map = PartialMap<K, V>.new()
+  snapshot = saved.save(range)
+  spec pieces = snapshot.pieces
+  map.restore(snapshot)
+
+  prove (any piece in pieces { piece.range.has_above(:before(key)) })
+    == (range.has(key) and saved.revision_of(key) is not none)
+
+  prove every piece in pieces {
+    if piece.range.has(key) {
+      saved.status_above(:before(key))
+          == Status { is_complete: piece.is_complete, revision: piece.revision }
+        and identical(map.get(key).held(), saved.get(key).held())
+    }
+  }
+
+  map
+}
+
+// The harm in restoring is that old news from the disk undoes what was just fetched. So a place
+// only changes if a piece that covers it is newer than what's remembered there.
+fn a_snapshot_is_never_news<K: Key + Ordered + Copy + Owned, V: Copy + Owned>(
+  edit map: PartialMap<K, V>,
+  snapshot: Snapshot<K, V>,
+  as_marked: Bool,
+  key: K,
+  edge: Edge<K>,
+) {
+  claim if (old map).revision_of(key) is some(known) and not map.agrees_with(old map, key) {
+    any piece in snapshot.pieces { piece.range.has(key) and piece.revision > known }
+  }
+
+  claim if (old map).status_above(edge).revision is some(known)
+      and map.status_above(edge) != (old map).status_above(edge) {
+    any piece in snapshot.pieces { piece.range.has_above(edge) and piece.revision > known }
+  }
+
+  map.restore(snapshot, as_marked)
+}
+
+// The harm in trusting a marked piece is that the user never reloads it. So a key that's present or
+// absent afterward is as it was, unless a complete piece covers it.
+fn a_marked_piece_vouches_for_nothing<K: Key + Ordered + Copy + Owned, V: Copy + Owned>(
+  edit map: PartialMap<K, V>,
+  snapshot: Snapshot<K, V>,
+  as_marked: Bool,
+  key: K,
+) {
+  claim if map.get(key).is_known() and not map.agrees_with(old map, key) {
+    not as_marked and any piece in snapshot.pieces { piece.range.has(key) and piece.is_complete }
+  }
+
+  map.restore(snapshot, as_marked)
 }
 
 // The package's claims are in terms of `Range.has`, so this says what that means. It isn't a lemma,
