@@ -2,7 +2,10 @@
 // only here for its proofs, and the package's users can't import it.
 
 import json
-import ./partmap { Edge, Page, PartialMap, Range, Snapshot, Status, TurnedAway, is_well_formed }
+import ./partmap {
+  Edge, Page, PartialMap, Piece, Range, Snapshot, Status, TurnedAway, are_restorable,
+  is_well_formed,
+}
 import ./slices { out_of_room }
 
 // A generic function is only proved for the types that it's called with. These are a chat's, a
@@ -77,6 +80,7 @@ pub type Change<K: Ordered + Copy, V> =
   | forget(Range<K>)
   | mark_stale(Range<K>)
   | mark_changed(Range<K>, Int)
+  | restore(Snapshot<K, V>, Bool)
 
 fn apply<K: Key + Ordered + Copy + Owned, V: Copy + Owned>(
   edit map: PartialMap<K, V>,
@@ -89,7 +93,25 @@ fn apply<K: Key + Ordered + Copy + Owned, V: Copy + Owned>(
     :forget(range) => map.forget(range)
     :mark_stale(range) => map.mark_stale(range)
     :mark_changed(range, revision) => map.mark_changed(range, revision)
+    :restore(snapshot, as_marked) => try_to_restore(edit map, snapshot, as_marked)
   }
+}
+
+// This restates `restore` for one key at a time, which is how the histories below look at it.
+fn try_to_restore<K: Key + Ordered + Copy + Owned, V: Copy + Owned>(
+  edit map: PartialMap<K, V>,
+  snapshot: Snapshot<K, V>,
+  as_marked: Bool,
+) {
+  claim every key: K {
+    if piece_for(snapshot, key) is some(piece) {
+      map.has_settled_key(old map, piece, piece.is_complete and not as_marked, key)
+    } else {
+      map.agrees_with(old map, key)
+    }
+  }
+
+  map.restore(snapshot, as_marked) catch _ {}
 }
 
 // Says just when a key is absent after a history of changes to a new map.
@@ -112,8 +134,9 @@ fn absence_has_a_page<K: Key + Ordered + Copy + Owned, V: Copy + Owned>(
   map
 }
 
-// Whether the last page that was accepted for a key left it out, and it hasn't since been forgotten
-// or marked. A page isn't accepted if it's refused or too old.
+// Whether the last page or complete piece that was accepted for a key left it out, and it hasn't
+// since been forgotten or marked. Neither is accepted if it's refused or too old, and nor is a
+// piece that ties.
 spec fn was_left_out<K: Ordered + Copy, V>(changes: [Change<K, V>], key: K) -> Bool {
   last = changes.last() else return false
   before = changes[..changes.size - 1]
@@ -128,6 +151,12 @@ spec fn was_left_out<K: Ordered + Copy, V>(changes: [Change<K, V>], key: K) -> B
     :forget(range) | :mark_stale(range) => earlier and not range.has(key)
     :mark_changed(range, revision) =>
       earlier and not (range.has(key) and (newest else revision) < revision)
+    :restore(snapshot, as_marked) => if piece_for(snapshot, key) is some(piece)
+        and is_news(piece, newest) {
+      leaves_out(piece, as_marked, key)
+    } else {
+      earlier
+    }
   }
 }
 
@@ -144,6 +173,7 @@ spec fn revision_given<K: Ordered + Copy, V>(change: Change<K, V>, key: K) -> In
   match change {
     :load(page) if speaks_for(page, key) => some(page.revision)
     :mark_changed(range, revision) if range.has(key) => some(revision)
+    :restore(snapshot, _) => piece_for(snapshot, key)?.revision
     else => none
   }
 }
@@ -157,8 +187,24 @@ spec fn speaks_for<K: Ordered + Copy, V>(page: Page<K, V>, key: K) -> Bool {
   is_well_formed(page) and page.range.has(key)
 }
 
+// The piece that covers a key, unless the snapshot is refused.
+spec fn piece_for<K: Ordered + Copy, V>(snapshot: Snapshot<K, V>, key: K) -> read Piece<K, V>? {
+  opaque
+  if not are_restorable(snapshot.pieces) { return none }
+  snapshot.pieces.first_where(piece => piece.range.has(key))
+}
+
+spec fn is_news<K: Ordered + Copy, V>(piece: Piece<K, V>, newest: Int?) -> Bool {
+  not (newest is some(known) and known >= piece.revision)
+}
+
+// Whether a piece that covers a key vouches that it has no entry.
+spec fn leaves_out<K: Ordered + Copy, V>(piece: Piece<K, V>, as_marked: Bool, key: K) -> Bool {
+  piece.is_complete and not as_marked and not piece.has_entry(key)
+}
+
 // The harm in calling a key absent is that the user never fetches an entry that exists. So some
-// page has to have left it out, and nothing that the map was told may put that page in doubt.
+// page or piece has to have left it out, and nothing that the map was told may put that in doubt.
 fn absence_is_never_in_doubt<K: Key + Ordered + Copy + Owned, V: Copy + Owned>(
   changes: [Change<K, V>],
   key: K,
@@ -169,7 +215,7 @@ fn absence_is_never_in_doubt<K: Key + Ordered + Copy + Owned, V: Copy + Owned>(
     }
   }
 
-  // So that page isn't older than anything that came before it either, unless that was forgotten.
+  // So it isn't older than anything that came before it either, unless that was forgotten.
   claim every at in 0..changes.size {
     if revision_given(changes[at], key) is some(revision)
         and every later in at..changes.size { not forgets(changes[later], key) } {
@@ -193,10 +239,11 @@ fn absence_is_never_in_doubt<K: Key + Ordered + Copy + Owned, V: Copy + Owned>(
       }
     }
 
-    spec witness = if change is :load(page) and is_well_formed(page) and map.accepts(page, key) {
-      index
-    } else {
-      witness
+    spec witness = match change {
+      :load(page) if is_well_formed(page) and map.accepts(page, key) => index
+      :restore(snapshot, _)
+        if piece_for(snapshot, key) is some(piece) and is_news(piece, map.revision_of(key)) => index
+      else => witness
     }
 
     apply(edit map, change)
@@ -205,14 +252,20 @@ fn absence_is_never_in_doubt<K: Key + Ordered + Copy + Owned, V: Copy + Owned>(
   map
 }
 
-// Whether this change is a page that left the key out, and no later one puts it in doubt.
+// Whether this change has a page or a piece that left the key out, and no later one puts it in
+// doubt.
 spec fn is_witness<K: Ordered + Copy, V>(changes: [Change<K, V>], at: Int, key: K) -> Bool {
-  changes.get(at) is some(:load(page))
-    and speaks_for(page, key)
-    and not page.has_entry(key)
-    and every later in at + 1..changes.size {
-      not puts_in_doubt(changes[later], page.revision, key)
-    }
+  change = changes.get(at) else return false
+  revision = revision_given(change, key) else return false
+  is_left_out = match change {
+    :load(page) => speaks_for(page, key) and not page.has_entry(key)
+    :restore(snapshot, as_marked) =>
+      piece_for(snapshot, key) is some(piece) and leaves_out(piece, as_marked, key)
+    else => false
+  }
+
+  is_left_out
+    and every later in at + 1..changes.size { not puts_in_doubt(changes[later], revision, key) }
 }
 
 // Whether a change suggests that a key may exist, though it didn't at this revision.
@@ -221,11 +274,15 @@ spec fn puts_in_doubt<K: Ordered + Copy, V>(change: Change<K, V>, revision: Int,
     :load(page) => is_well_formed(page) and page.has_entry(key) and page.revision >= revision
     :forget(range) | :mark_stale(range) => range.has(key)
     :mark_changed(range, changed_at) => range.has(key) and changed_at > revision
+    :restore(snapshot, as_marked) => piece_for(snapshot, key) is some(piece)
+      and piece.revision > revision
+      and not leaves_out(piece, as_marked, key)
   }
 }
 
 // Once a page has been accepted for a key, the map keeps to that page until the key is forgotten
-// or a page that isn't older covers it. Older pages can't change its entry, or give it one.
+// or it's covered by a page that isn't older, or by a complete piece that's newer. Nothing else can
+// change its entry, or give it one.
 fn older_pages_do_no_harm<K: Key + Ordered + Copy + Owned, V: Copy + Owned>(
   edit map: PartialMap<K, V>,
   page: Page<K, V>,
@@ -266,6 +323,10 @@ spec fn is_outranked<K: Ordered + Copy, V>(change: Change<K, V>, revision: Int, 
     :load(page) => page.revision < revision or not speaks_for(page, key)
     :forget(range) => not range.has(key)
     :mark_stale(_) | :mark_changed(_, _) => true
+    :restore(snapshot, as_marked) => as_marked
+      or not (piece_for(snapshot, key) is some(piece)
+        and piece.is_complete
+        and piece.revision > revision)
   }
 }
 
