@@ -152,20 +152,22 @@ writes one. Stet then checks that changes to your own keys and values can still 
 
 `get`, `next` and `previous` take logarithmic time. The calls on a range also take time for what's
 in that range. In a map of a million entries, we measured 0.1 µs for a `get` in key order, 0.4 µs
-for one out of order, and 20 µs to load a page of 50. Answers are copies, so wrap a large value in
-`Frozen`.
+for one out of order, and 20 µs to load a page of 50. Saving it all as JSON and restoring it took
+0.2 s. Answers are copies, so wrap a large value in `Frozen`.
 
 Every answer prints whenever its keys and values do, as in `entry(15, lunch?)` or
 `view(entries: [(12, hi)], gaps: [[0, 10)])`, and so does an edge, as in `before(m)`. A log line
 quotes it as one field.
 
 ## What's proved
-- After any history of calls, a key is absent just when the last page that was accepted for it left
-  it out, and it hasn't since been forgotten, marked stale, or marked as changed at a newer revision.
-  A page that was refused or too old doesn't count.
+- After any history of calls, a key is absent just when the last page or complete piece that was
+  accepted for it left it out, and it hasn't since been forgotten, marked stale, or marked at a newer
+  revision by `mark_changed` or a piece. One that was refused or too old doesn't count, and nor does
+  a piece that tied.
 - `next` and `previous` pass over absent keys alone, and over no gap. The entry or gap that they
   return is real, and a gap is as long as it can be on that side of the edge.
-- While a key is remembered, an older page can't change its entry or bring back a deleted one.
+- While a key is remembered, an older page or piece can't change its entry or bring back a deleted
+  one.
 - Wherever a page isn't older than what's remembered, the map then has just that page's entries, and
   no gap.
 - `load` names just the places in the page's range that it turned away. Everywhere else in that
@@ -175,23 +177,36 @@ quotes it as one field.
 - A query gives just the entries held in its range, in order, and `size` counts all that are held.
 - Gaps are just the parts of a range that aren't loaded or are marked, and complete ranges are the
   rest. Each list is in order, and no two of its ranges touch.
-- Forgetting and marking do what the table says. Neither they nor loading change anything outside
+- Forgetting and marking do what the table of calls says. Neither they nor loading change anything outside
   their range.
 - Only a bad page is refused, and it changes nothing. The failure names its first bad entry, and a
   fault that this entry has.
-- Every call in the table ends, and none panics, short of an edit that takes the map past 2^48
-  entries or range edges. Running out of memory isn't covered.
+- A snapshot's pieces cover just the places in the saved range where a revision is remembered, and
+  have the map's revisions, marks and entries there. Pieces and entries are in order, no piece's range
+  is empty, and two touch only if their revisions or marks differ.
+- A new map that restores what was saved knows just what the saved map knew in that range, with the
+  same entries, gaps and revisions, and knows nothing outside it.
+- Restoring does what its table says, and changes nothing outside the pieces. So it never changes a
+  place that has the same revision or a newer one, and a marked piece never makes a key present or
+  absent.
+- Only a bad snapshot is refused, and it changes nothing. The failure names its first bad piece, and
+  a fault that this piece has.
+- `json.decode_saved` reads back exactly the snapshot that `json.encode` wrote.
+- Every call in the table of calls ends, and none panics, short of an edit that takes the map past
+  2^48 entries or range edges. Running out of memory isn't covered.
 
 What's said of gaps and parts includes those that hold no key, such as the one between `:after(5)`
 and `:before(6)`.
 
 The proofs are checked for three maps: Int to Text, Text to Text, and a record of a time and an id to
 a record of a text. Other types run the same code, but aren't proved. The proofs rest on the claims of
-Stet's `sorted` package.
+Stet's `sorted` and `json` packages.
 
 `stet add` says that the package has 2 calls of `panic`. Both are that limit of 2^48: one is this
 package's `out_of_room`, and the other is in `sorted`, behind it.
 
-Only tested: the words that edges, ranges, answers and failures print, that a backward range is
-refused with `BackwardRange`, and that a million entries work. The tests also compare the map with a
-plain model, for numbers, texts and records. Speed and memory were only measured.
+Only tested: the words that edges, ranges, answers, snapshots and failures print, that a backward
+range is refused with `BackwardRange`, the saved form, that bad JSON fails to read, the example of
+saving and restoring, and that a million entries work, with a trip through JSON in under 10 seconds.
+The tests also compare the map with a plain model, for numbers, texts and records. Otherwise, speed
+and memory were only measured.
