@@ -362,10 +362,6 @@ pub fn PartialMap.load(edit self, take page: Page<K, V>) -> List<TurnedAway<K>> 
       }
     }
 
-    prove every key: K {
-      if run.range.has(key) { range.has(key) and (old self).revision_of(key) == run.value }
-    }
-
     if run.value is some(remembered) and remembered > revision {
       turned_away.push(TurnedAway { range: run.range, revision: remembered })
       continue

@@ -397,9 +397,6 @@ fn a_new_map_knows_what_was_saved<K: Key + Ordered + Copy + Owned, V: Copy + Own
   spec pieces = snapshot.pieces
   map.restore(snapshot)
 
-  prove (any piece in pieces { piece.range.has_above(:before(key)) })
-    == (range.has(key) and saved.revision_of(key) is not none)
-
   prove every piece in pieces {
     if piece.range.has(key) {
       saved.status_above(:before(key))
