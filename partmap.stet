@@ -61,12 +61,12 @@ Lookup<V: Shown> is Shown {
 pub data View<K: Ordered + Copy, V> { entries: List<(K, V)>, gaps: List<Range<K>> }
 
 View<K: Ordered + Copy + Shown, V: Shown> is Shown {
-  fn text(self) -> Text { "view(entries: {entries_text(@entries)}, gaps: {@gaps})" }
+  fn text(self) -> Text { "view(entries: [{entries_text(@entries)}], gaps: {@gaps})" }
 }
 
 // A list of tuples would print its texts in quotes, which the other answers don't.
 fn entries_text<K: Shown, V: Shown>(entries: [(K, V)]) -> Text {
-  "[{entries.map(((key, value)) => "({key}, {value})").join(", ")}]"
+  entries.map(((key, value)) => "({key}, {value})").join(", ")
 }
 
 // What comes first on one side of an edge. `nothing` means that the source is known to have no more

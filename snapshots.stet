@@ -24,7 +24,7 @@ pub Piece<K: Ordered + Copy + Json, V: Json> is Json
 Piece<K: Ordered + Copy + Shown, V: Shown> is Shown {
   fn text(self) -> Text {
     state = if @is_complete { "complete" } else { "marked" }
-    "{state}({@range} at {@revision}: {entries_text(@entries)})"
+    "{state}({@range} at {@revision}: [{entries_text(@entries)}])"
   }
 }
 
