@@ -1,7 +1,13 @@
 # Notes
 
 ## Open questions about the spec
-None.
+**Should catching up close the gaps in its range?** The ticket says that it's as if the range had
+been fetched again with just the entries that the map holds, and that it then saves as one piece.
+Where the range was never loaded, or was forgotten or marked, that would call keys absent that the
+source may well have, and pass stale entries off as present. A feed of changes says nothing of the
+messages that were there before it. That breaks rule 1, so for now **a gap stays a gap**. It does
+take the revision, so the rest of the ticket holds there, but a range with a gap saves as several
+pieces. A caller who knows that a gap is empty can close it with an empty page.
 
 ## Rules that must always hold
 1. A key is called absent only inside a range that's known to be complete.
@@ -12,8 +18,8 @@ None.
 4. Wherever a page isn't older than what's remembered, the map then has just that page's entries.
 5. A query gives every entry that the map has in its range, and its gaps are just the parts that the
    map can't vouch for, with touching ones joined.
-6. Loading, forgetting or marking a range changes nothing outside it, and nor does restoring outside
-   the snapshot's pieces. A refused page or snapshot changes nothing at all.
+6. Loading, forgetting, marking or catching up a range changes nothing outside it, and nor does
+   restoring outside the snapshot's pieces. A refused page or snapshot changes nothing at all.
 7. Every call ends, and none panics unless the map would pass 2^48 entries or range edges.
 8. A load names just the places that it turned away: everywhere else in the page's range, the map
    now has that page's entries and no gap.
@@ -24,6 +30,8 @@ None.
 12. A marked piece never makes a key present or absent.
 13. A snapshot's JSON reads back exactly, in this version and in every later one. Text that's cut
     short or malformed, or has a backward range, fails to read, and never panics.
+14. Catching up never adds or removes an entry, or changes its value.
+15. Catching up never lowers a revision.
 
 ## Other rules
 - Ranges touch only where they share an edge, also for whole numbers. So `span(1, 6)` touches
@@ -60,3 +68,8 @@ None.
 - A `BadSnapshot` names the first piece that's at fault. If that piece has several faults, it gives
   the early start, or else the first bad entry.
 - Reading JSON doesn't check the pieces' order or their entries. Restoring does.
+- Catching up gives its revision to each place in its range that has an older one or none, and
+  changes no other. That revision then counts as a page's does. The call reports nothing, can't be
+  refused, and takes time for what's in its range.
+- Catching up neither opens nor closes a gap, even one that holds no key. Where nothing was loaded,
+  it remembers its revision as `mark_changed` does, so that place saves as a marked piece.
