@@ -68,6 +68,29 @@ for part in chat.load(page) {
 
 If a part's revision is one that the source will never reach, `forget` its range.
 
+## Following a feed of changes
+If you load each new message, edit and deletion as a small page, the map remembers each one's
+revision, and saves a piece for each. So when the feed says that you've had every change up to some
+revision, and you've loaded them all, pass that on with `catch_up`. It needs no fetch:
+
+```stet
+_ = chat.load(Page { range: Range.span(10, 20), revision: 7, entries: [(12, "hi"), (15, "lunch?")] })
+_ = chat.load(Page { range: Range.only(15), revision: 8, entries: [] })
+_ = chat.load(Page { range: Range.span(20, 21), revision: 9, entries: [(20, "ok")] })
+chat.catch_up(Range.span(10, 21), 9)
+Console.print("{chat.save()}")  // snapshot([complete([10, 21) at 9: [(12, hi), (20, ok)])])
+```
+
+The range keeps its entries and takes that revision, except where it has the same one or a newer
+one. The revision then counts as a page's does: an older page is turned away, one that ties is
+accepted, and `mark_changed` at that revision does nothing. The map takes your word for it, so a
+change that you hadn't loaded yet would be turned away too.
+
+**A gap stays a gap,** since a feed doesn't tell you what was never fetched, or was forgotten or
+marked. It takes the revision too, so it needs a page that isn't older, and until then it saves as a
+marked piece of its own. So leave no gaps between new messages, as `Range.only` would by itself:
+start each one's page where the last ended, or have your newest page of history reach `:end`.
+
 ## Saving and restoring
 `save(range)`, or `save()` for everything, returns a `Snapshot`. That's a list of `pieces`, which you
 can read or build. Each `Piece` has a `range`, a `revision`, `is_complete` (false if it's marked) and
@@ -108,10 +131,10 @@ passes over. So you can start fetching before you've read the file.
 | An older revision | Replaces what's there | Marks the place as changed at its revision, and the map keeps its own entries |
 | The same revision, or a newer one | Changes nothing | Changes nothing |
 
-**Restore before you mark anything as changed.** `mark_changed` remembers its revision even where
-nothing is loaded. An older piece then loses to it, and you'd have no entries to show there, where
-you could have had stale ones. And `mark_stale` does nothing where nothing is loaded, so a snapshot
-that's restored afterward would be trusted there.
+**Restore before you mark anything as changed, or catch it up.** `mark_changed` and `catch_up`
+remember their revision even where nothing is loaded. An older piece then loses to it, and you'd have
+no entries to show there, where you could have had stale ones. And `mark_stale` does nothing where
+nothing is loaded, so a snapshot that's restored afterward would be trusted there.
 
 If you don't trust what you saved, write `restore(snapshot, as_marked: true)`, which restores every
 piece as if it were marked. Their revisions still turn older pages away.
@@ -147,6 +170,7 @@ writes one. Stet then checks that changes to your own keys and values can still 
 | `forget(range)` | Drops the entries and the revisions. A page of any age can then be loaded there. |
 | `mark_stale(range)` | Makes the range a gap, but keeps its entries, and still turns older pages away. Any other page clears the mark, even one that was already on its way. |
 | `mark_changed(range, revision)` | The same, for when you know the revision of a change. A page from before it can't clear the mark, and a part that already has it isn't marked. |
+| `catch_up(range, revision)` | Gives the range this revision, except where it has the same one or a newer one, and leaves its entries and its gaps as they are. Use it when you've loaded every change up to that revision. |
 | `save(range)`, `restore(snapshot)` | Copy what's known of a range, and take it back, as above. |
 | `revision_of(key)`, `size()` | Return the revision that's remembered for a key, and the number of entries held. |
 

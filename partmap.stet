@@ -473,6 +473,17 @@ pub fn PartialMap.mark_changed(edit self, range: Range<K>, revision: Int) {
   advance(edit @revisions, edit @complete, range, revision, false)
 }
 
+// Says that the map has had every change to a range up to this revision. The range takes the
+// revision, except where it has the same one or a newer one. A gap stays a gap, since having had
+// the changes says nothing of the entries that were never fetched, or were forgotten or marked.
+pub fn PartialMap.catch_up(edit self, range: Range<K>, revision: Int) {
+  runs = @revisions.runs(range)
+  for run in runs {
+    if run.value is some(remembered) and remembered >= revision { continue }
+    @revisions.set(run.range, revision)
+  }
+}
+
 // Gives a range this revision and this state, except where it has the same revision or a newer one.
 fn advance<K: Key + Ordered + Copy + Owned>(
   edit revisions: RangeMap<K, Int?>,

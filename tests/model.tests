@@ -11,6 +11,7 @@ type Step =
   | forget(CellRange)
   | mark_stale(CellRange)
   | mark_changed(CellRange, Revision)
+  | catch_up(CellRange, Revision)
   | restore(Draft)
 
 // A snapshot that isn't refused. It has a piece between each border and the next one up, unless
@@ -66,6 +67,7 @@ fn Pair.apply_to_map(edit self, step: Step, number: Int) {
     :forget(cells) => @map.forget(@world.range(cells))
     :mark_stale(cells) => @map.mark_stale(@world.range(cells))
     :mark_changed(cells, revision) => @map.mark_changed(@world.range(cells), revision)
+    :catch_up(cells, revision) => @map.catch_up(@world.range(cells), revision)
     :restore(draft) => {
       pieces = draft.pieces().map(((cells, part)) => Piece<K, Int> {
         range: @world.range(cells),
@@ -93,6 +95,12 @@ fn Pair.apply_to_model(edit self, step: Step, number: Int) {
       if not has_change {
         @model[cell] = Cell { ..@model[cell], revision, is_complete: false }
       }
+    }
+    // It's a page with the entries that are held, except that it can't vouch for a gap.
+    :catch_up(cells, revision) => for cell in cells.list() {
+      held = @model[cell]
+      if held.revision is some(remembered) and revision <= remembered { continue }
+      @model[cell] = Cell { value: held.value, revision, is_complete: held.is_complete }
     }
     :restore(draft) => for (cells, part) in draft.pieces() {
       for cell in cells.list() {
