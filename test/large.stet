@@ -123,4 +123,41 @@ fn main() {
     map.forget(Range.everything())
     map.size() == 0 and map.gaps(loaded) == [loaded]
   })
+
+  follow_a_feed()
+}
+
+fn follow_a_feed() {
+  var chat = PartialMap<Int, Text>.new()
+  followed = Range.span(0, entry_count)
+
+  time_step("load 1,000,000 messages, each with its own revision", () => {
+    for n in 0..entry_count {
+      _ = chat.load(Page { range: Range.span(n, n + 1), revision: n + 1, entries: [(n, "hi")] })
+    }
+
+    chat.size() == entry_count
+  })
+
+  // This would take minutes if each call took time for the whole map.
+  time_step("catch up 20,000 pairs of them, in under 10 s", () => {
+    var paired = copy chat
+    start = Clock.monotonic()
+    for n in 0..entry_count by page_size { paired.catch_up(Range.span(n, n + 2), n + 2) }
+    Clock.monotonic() - start < 10s and paired.save().pieces.size == entry_count - page_count
+  })
+
+  time_step("catch them all up, in under 10 s", () => {
+    start = Clock.monotonic()
+    chat.catch_up(followed, entry_count)
+    Clock.monotonic() - start < 10s
+  })
+
+  time_step("save them as one piece", () => {
+    [piece] = chat.save().pieces else return false
+    piece.range == followed
+      and piece.revision == entry_count
+      and piece.is_complete
+      and piece.entries.size == entry_count
+  })
 }
