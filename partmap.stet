@@ -477,8 +477,35 @@ pub fn PartialMap.mark_changed(edit self, range: Range<K>, revision: Int) {
 // revision, except where it has the same one or a newer one. A gap stays a gap, since having had
 // the changes says nothing of the entries that were never fetched, or were forgotten or marked.
 pub fn PartialMap.catch_up(edit self, range: Range<K>, revision: Int) {
+  claim never panics except [out_of_room]
+  claim terminates
+  claim every key: K { identical(@get(key), (old self).get(key)) }
+  claim every key: K {
+    before = (old self).revision_of(key)
+    @revision_of(key) == if range.has(key) { max(before else revision, revision) } else { before }
+  }
+
+  claim every edge: Edge<K> {
+    before = (old self).status_above(edge)
+    @status_above(edge)
+      == if range.has_above(edge) {
+        Status { ..before, revision: max(before.revision else revision, revision) }
+      } else {
+        before
+      }
+  }
+
   runs = @revisions.runs(range)
-  for run in runs {
+  for index, run in runs {
+    invariant every edge: Edge<K> {
+      before = (old @revisions).value_above(edge)
+      if any done in runs[..index] { done.range.has_above(edge) } {
+        @revisions.value_above(edge) == max(before else revision, revision)
+      } else {
+        edge is :end or @revisions.value_above(edge) == before
+      }
+    }
+
     if run.value is some(remembered) and remembered >= revision { continue }
     @revisions.set(run.range, revision)
   }
