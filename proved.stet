@@ -82,6 +82,7 @@ pub type Change<K: Ordered + Copy, V> =
   | forget(Range<K>)
   | mark_stale(Range<K>)
   | mark_changed(Range<K>, Int)
+  | catch_up(Range<K>, Int)
   | restore(Snapshot<K, V>, Bool)
 
 fn apply<K: Key + Ordered + Copy + Owned, V: Copy + Owned>(
@@ -95,6 +96,7 @@ fn apply<K: Key + Ordered + Copy + Owned, V: Copy + Owned>(
     :forget(range) => map.forget(range)
     :mark_stale(range) => map.mark_stale(range)
     :mark_changed(range, revision) => map.mark_changed(range, revision)
+    :catch_up(range, revision) => map.catch_up(range, revision)
     :restore(snapshot, as_marked) => try_to_restore(edit map, snapshot, as_marked)
   }
 }
@@ -153,6 +155,7 @@ spec fn was_left_out<K: Ordered + Copy, V>(changes: [Change<K, V>], key: K) -> B
     :forget(range) | :mark_stale(range) => earlier and not range.has(key)
     :mark_changed(range, revision) =>
       earlier and not (range.has(key) and (newest else revision) < revision)
+    :catch_up(_, _) => earlier
     :restore(snapshot, as_marked) => if piece_for(snapshot, key) is some(piece)
         and is_news(piece, newest) {
       leaves_out(piece, as_marked, key)
@@ -174,7 +177,7 @@ spec fn newest_revision<K: Ordered + Copy, V>(changes: [Change<K, V>], key: K) -
 spec fn revision_given<K: Ordered + Copy, V>(change: Change<K, V>, key: K) -> Int? {
   match change {
     :load(page) if speaks_for(page, key) => some(page.revision)
-    :mark_changed(range, revision) if range.has(key) => some(revision)
+    :mark_changed(range, revision) | :catch_up(range, revision) if range.has(key) => some(revision)
     :restore(snapshot, _) => piece_for(snapshot, key)?.revision
     else => none
   }
@@ -213,7 +216,7 @@ fn absence_is_never_in_doubt<K: Key + Ordered + Copy + Owned, V: Copy + Owned>(
 ) -> PartialMap<K, V> {
   claim if result.get(key) is :absent {
     any at in 0..changes.size {
-      is_witness(changes, at, key) and revision_given(changes[at], key) == result.revision_of(key)
+      is_witness(changes, at, key) and stands_at(changes, at, key) == result.revision_of(key)
     }
   }
 
@@ -231,7 +234,7 @@ fn absence_is_never_in_doubt<K: Key + Ordered + Copy + Owned, V: Copy + Owned>(
     invariant if map.get(key) is :absent {
       0 <= witness < index
         and is_witness(changes[..index], witness, key)
-        and revision_given(changes[witness], key) == map.revision_of(key)
+        and stands_at(changes[..index], witness, key) == map.revision_of(key)
     }
 
     invariant every at in 0..index {
@@ -258,7 +261,6 @@ fn absence_is_never_in_doubt<K: Key + Ordered + Copy + Owned, V: Copy + Owned>(
 // doubt.
 spec fn is_witness<K: Ordered + Copy, V>(changes: [Change<K, V>], at: Int, key: K) -> Bool {
   change = changes.get(at) else return false
-  revision = revision_given(change, key) else return false
   is_left_out = match change {
     :load(page) => speaks_for(page, key) and not page.has_entry(key)
     :restore(snapshot, as_marked) =>
@@ -266,8 +268,23 @@ spec fn is_witness<K: Ordered + Copy, V>(changes: [Change<K, V>], at: Int, key: 
     else => false
   }
 
-  is_left_out
-    and every later in at + 1..changes.size { not puts_in_doubt(changes[later], revision, key) }
+  is_left_out and every later in at + 1..changes.size {
+    stands_at(changes[..later], at, key) is some(revision)
+      and not puts_in_doubt(changes[later], revision, key)
+  }
+}
+
+// The revision that one change gave a key, or the greatest that the key has since been caught up
+// to.
+spec fn stands_at<K: Ordered + Copy, V>(changes: [Change<K, V>], at: Int, key: K) -> Int? {
+  last = changes.last() else return none
+  if at >= changes.size - 1 { return revision_given(last, key) }
+  earlier = stands_at(changes[..changes.size - 1], at, key) else return none
+  if last is :catch_up(range, revision) and range.has(key) {
+    some(max(earlier, revision))
+  } else {
+    some(earlier)
+  }
 }
 
 // Whether a change suggests that a key may exist, though it didn't at this revision.
@@ -276,6 +293,7 @@ spec fn puts_in_doubt<K: Ordered + Copy, V>(change: Change<K, V>, revision: Int,
     :load(page) => is_well_formed(page) and page.has_entry(key) and page.revision >= revision
     :forget(range) | :mark_stale(range) => range.has(key)
     :mark_changed(range, changed_at) => range.has(key) and changed_at > revision
+    :catch_up(_, _) => false
     :restore(snapshot, as_marked) => piece_for(snapshot, key) is some(piece)
       and piece.revision > revision
       and not leaves_out(piece, as_marked, key)
@@ -324,7 +342,7 @@ spec fn is_outranked<K: Ordered + Copy, V>(change: Change<K, V>, revision: Int, 
   match change {
     :load(page) => page.revision < revision or not speaks_for(page, key)
     :forget(range) => not range.has(key)
-    :mark_stale(_) | :mark_changed(_, _) => true
+    :mark_stale(_) | :mark_changed(_, _) | :catch_up(_, _) => true
     :restore(snapshot, as_marked) => as_marked
       or not (piece_for(snapshot, key) is some(piece)
         and piece.is_complete
