@@ -177,7 +177,8 @@ writes one. Stet then checks that changes to your own keys and values can still 
 `get`, `next` and `previous` take logarithmic time. The calls on a range also take time for what's
 in that range. In a map of a million entries, we measured 0.1 µs for a `get` in key order, 0.4 µs
 for one out of order, and 20 µs to load a page of 50. Saving it all as JSON and restoring it took
-0.2 s. Answers are copies, so wrap a large value in `Frozen`.
+0.2 s, and catching up a million revisions took 0.4 s. Answers are copies, so wrap a large value in
+`Frozen`.
 
 Every answer prints whenever its keys and values do, as in `entry(15, lunch?)` or
 `view(entries: [(12, hi)], gaps: [[0, 10)])`, and so does an edge, as in `before(m)`. A log line
@@ -187,7 +188,8 @@ quotes it as one field.
 - After any history of calls, a key is absent just when the last page or complete piece that was
   accepted for it left it out, and it hasn't since been forgotten, marked stale, or marked at a newer
   revision by `mark_changed` or a piece. One that was refused or too old doesn't count, and nor does
-  a piece that tied.
+  a piece that tied. Catching up never makes a key absent, and only raises the revision that a later
+  page, piece or mark is compared with.
 - `next` and `previous` pass over absent keys alone, and over no gap. The entry or gap that they
   return is real, and a gap is as long as it can be on that side of the edge.
 - While a key is remembered, an older page or piece can't change its entry or bring back a deleted
@@ -203,6 +205,9 @@ quotes it as one field.
   rest. Each list is in order, and no two of its ranges touch.
 - Forgetting and marking do what the table of calls says. Neither they nor loading change anything outside
   their range.
+- Catching up gives each place in its range the greater of its own revision and the new one. It
+  changes no entry, no gap, and nothing outside its range. If the range isn't empty, and has no gap
+  and no newer revision, it then saves as one complete piece at that revision.
 - Only a bad page is refused, and it changes nothing. The failure names its first bad entry, and a
   fault that this entry has.
 - A snapshot's pieces cover just the places in the saved range where a revision is remembered, and
@@ -231,6 +236,6 @@ package's `out_of_room`, and the other is in `sorted`, behind it.
 
 Only tested: the words that edges, ranges, answers, snapshots and failures print, that a backward
 range is refused with `BackwardRange`, the saved form, that bad JSON fails to read, the example of
-saving and restoring, and that a million entries work, with a trip through JSON in under 10 seconds.
-The tests also compare the map with a plain model, for numbers, texts and records. Otherwise, speed
-and memory were only measured.
+saving and restoring, and that a million entries work, with a trip through JSON or a `catch_up` in
+under 10 seconds. The tests also compare the map with a plain model, for numbers, texts and records.
+Otherwise, speed and memory were only measured.
