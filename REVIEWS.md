@@ -42,3 +42,46 @@ NOTES.md.
 5. **Only three pairs of key and value types are proved.** The others that I tried all worked.
 6. **An importer can't interpolate a `View`, a `Neighbor` or an `Edge` that holds text.** It's a
    compile error, and their parts and `trace` do print.
+
+## 2027-01-07: second review, after snapshots and catching up
+I found no bug.
+
+### What was tried
+All of it ran in programs that import the package, and none of it is committed.
+- 400,000 random loads, marks, forgets, catch-ups, saves and restores through JSON, against a separate
+  model, with many ties and up to 1,400 pieces.
+- Snapshots of 16 pairs of key and value types, with u64 and i128 extremes, bytes, tuples, `none`,
+  NaN and times past the year 9999. Each read back, though a `RawJson` loses its spaces. The compiler
+  refuses `Int??`, `Tree?` and a recursive value.
+- 35 files damaged by hand and 2,000,000 damaged at random. None panicked, and nothing was read that
+  isn't JSON. Half a surrogate pair, which `json.encode` never writes, reads as U+FFFD.
+- A quarter of a million, a million and four million messages, with a catch-up after each one. Time
+  grew in step with size, and a snapshot of 1.1 GB read back.
+- A release that saves a calendar and restores it after a restart, and `stet prove deps`. Adding a
+  field to its value, or reordering its key's fields, stops the next release, as README.md says.
+- Each sentence of "What's proved" against its claims, and 11 slips put into a copy. `stet prove`
+  caught nine. The other two were in refusing a backward range, and in what `save()` saves when it's
+  given no range. It also catches a false invariant in `catch_up`, though it lists that line under
+  "Not proved, since this program doesn't build their code".
+
+### For the owner to decide
+README.md or NOTES.md allows each of these, but each could hurt a user.
+1. **Catching up over gaps can make a snapshot larger.** Load ids 0 to 999 with `Range.only`, each at
+   its own revision, and catch up [0, 1000) to the last. The ticket expects one piece, but the 1,000
+   pieces become 2,000, since each gap between two ids now saves as one. This is the open question
+   in NOTES.md. Closing those gaps would call keys absent that were never fetched.
+2. **On a busy feed, a gap may never be filled.** Fetch the gap [0, 10) at revision n, catch up
+   everything to n + 1 while the page is on its way, and load it. It's turned away, and so were all
+   1,000 retries, though nothing in that range ever changed. Catching up only the `complete_ranges`
+   would avoid both this and the larger snapshot, but README.md doesn't suggest it.
+3. **A catch-up that comes too early hides a change for good.** Load [10, 20) at 7, catch it up to 9,
+   and then load message 13 at 8. `load` reports that it was turned away, but 13 stays `absent` and
+   there's no gap, even after `mark_changed` at 9. README.md warns of this, but it also says that a
+   complete part that's turned away "is no trouble", so a caller would ignore the report.
+4. **After a restart, messages that were sent meanwhile are `absent`.** Have the newest page reach
+   `:end`, as README.md advises for a feed, and save it with 12 as the last message. Once that's
+   restored, `next(:after(12))` is `nothing`. That's right for the saved revision, but a client whose
+   feed doesn't replay what it missed has to know to mark the range, or to use `as_marked`.
+5. **Catching up before restoring throws the snapshot away, with no report.** Catch a new map up to 7
+   everywhere, and restore a snapshot that has 12 "hi" at 7. Then 12 is `unknown`, and the next save
+   has no entries. README.md says to restore first.
