@@ -185,29 +185,33 @@ Every answer prints whenever its keys and values do, as in `entry(15, lunch?)` o
 quotes it as one field.
 
 ## What's proved
-- After any history of calls, a key is absent just when the last page or complete piece that was
-  accepted for it left it out, and it hasn't since been forgotten, marked stale, or marked at a newer
-  revision by `mark_changed` or a piece. One that was refused or too old doesn't count, and nor does
-  a piece that tied. Catching up never makes a key absent, and only raises the revision that a later
-  page, piece or mark is compared with.
+These rules are about what the map was told. It can't check that a page has all of its range's
+entries, that you'd loaded every change before you caught up, or that a snapshot is still current. If
+one of those is wrong, a key can be absent here though the source has it.
+
+- After any history of calls, a key is absent just when both of these hold:
+  - The last page or complete piece that was accepted for it left it out. A page is accepted if it's
+    valid and isn't older than the key's revision. A piece has to be newer.
+  - It hasn't since been forgotten or marked. `mark_changed` and a marked piece only count if they're
+    newer than the key's revision, which catching up may have raised.
 - `next` and `previous` pass over absent keys alone, and over no gap. The entry or gap that they
   return is real, and a gap is as long as it can be on that side of the edge.
 - While a key is remembered, an older page or piece can't change its entry or bring back a deleted
-  one.
+  one. A page with the same revision can.
 - Wherever a page isn't older than what's remembered, the map then has just that page's entries, and
   no gap.
-- `load` names just the places in the page's range that it turned away. Everywhere else in that
-  range, the map then has the page's entries and no gap. The parts are in order, none is empty, and
-  two touch only if their revisions differ.
-- A part's revision is the oldest at which the next page would be accepted there.
+- `load` returns just the rest of the page's range, as the parts that it turned away. They're in
+  order, none is empty, and two touch only if their revisions differ. A part's revision is the oldest
+  at which the next page would be accepted there.
 - A query gives just the entries held in its range, in order, and `size` counts all that are held.
+  Both include stale entries.
 - Gaps are just the parts of a range that aren't loaded or are marked, and complete ranges are the
   rest. Each list is in order, and no two of its ranges touch.
-- Forgetting and marking do what the table of calls says. Neither they nor loading change anything outside
-  their range.
+- Forgetting and marking do what the table of calls says. Neither they nor loading change anything
+  outside their range.
 - Catching up gives each place in its range the greater of its own revision and the new one. It
   changes no entry, no gap, and nothing outside its range. If the range isn't empty, and has no gap
-  and no newer revision, it then saves as one complete piece at that revision.
+  and no newer revision, `save(range)` then gives one complete piece at that revision.
 - Only a bad page is refused, and it changes nothing. The failure names its first bad entry, and a
   fault that this entry has.
 - A snapshot's pieces cover just the places in the saved range where a revision is remembered, and
@@ -234,8 +238,12 @@ Stet's `sorted` and `json` packages.
 `stet add` says that the package has 2 calls of `panic`. Both are that limit of 2^48: one is this
 package's `out_of_room`, and the other is in `sorted`, behind it.
 
-Only tested: the words that edges, ranges, answers, snapshots and failures print, that a backward
-range is refused with `BackwardRange`, the saved form, that bad JSON fails to read, the example of
-saving and restoring, and that a million entries work, with a trip through JSON or a `catch_up` in
-under 10 seconds. The tests also compare the map with a plain model, for numbers, texts and records.
-Otherwise, speed and memory were only measured.
+These are only tested:
+- The words that edges, ranges, answers, snapshots and failures print.
+- A backward range is refused with `BackwardRange`, and `save()` with no range saves everything.
+- The saved form is as shown above, bad JSON fails to read, and the example of saving and restoring
+  runs.
+- A million entries work, with a trip through JSON or a `catch_up` in under 10 seconds. Otherwise,
+  speed and memory were only measured.
+
+The tests also compare the map with a plain model, for numbers, texts and records.
