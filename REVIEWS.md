@@ -85,3 +85,45 @@ README.md or NOTES.md allows each of these, but each could hurt a user.
 5. **Catching up before restoring throws the snapshot away, with no report.** Catch a new map up to 7
    everywhere, and restore a snapshot that has 12 "hi" at 7. Then 12 is `unknown`, and the next save
    has no entries. README.md says to restore first.
+
+## 2027-01-07: third review, where the second didn't look
+I found no bug.
+
+### What was tried
+All of it ran in programs that import the package, and none of it is committed.
+- A client with a feed, late pages and old snapshots, checked against the source's own history and
+  not a model of the map. In 1,200,000 steps, with keys and revisions near 0, 2^53 and both ends of
+  Int, each present or absent key was right for its revision. Those runs either forgot ranges or
+  caught them up. Runs that did both went wrong, as in the first case below.
+- The same runs as JavaScript and as WebAssembly, which gave the same answers and snapshots. Loading,
+  saving, restoring and catching up a million messages took 21 s and 3 s there, in step with size.
+- Keys that might hash or compare slowly (multiples of 2^38, pairs, long shared prefixes), and calls
+  that might repeat work, such as catching up everything over a million gaps a million times, or
+  `next` over a million empty pages. No step took over 1.5 s.
+- JSON round trips with `Frozen`, maps, sets, defaults, infinity, deep `Tree`s, UUIDs, nanoseconds,
+  times before year 0, odd text, and keys that look like an edge.
+- README.md's saving example, with its file empty, cut short, doubled, reformatted or behind a link,
+  and 50 runs at once. A bad file stopped it with a message, and wasn't overwritten.
+- Eight tasks loading one shared map, editing a map after copying it, and logging answers that hold
+  newlines and escapes.
+
+### For the owner to decide
+The first three follow the documented rules, but each could hurt a user.
+1. **Catching up after `forget` can bring a deleted message back for good,** even for a caller who
+   has loaded every change, as README.md asks. Load [10, 20) at 7 with 12 and 15, delete 15 at 8,
+   forget [10, 20), load a late copy of the page at 7, and catch up [10, 20) to 9. Now 15 is `present`
+   at 9 with no gap. `mark_changed` at 8 does nothing, and the right page at 8 is turned away, though
+   both work without the catch-up. Only a refetch at 9 or later mends it, and nothing asks for one.
+   README.md doesn't say that a change which was loaded and then forgotten no longer counts.
+2. **Restoring two snapshots, oldest first, loses a `mark_stale`.** Load [10, 20) at 7 with 12 "hi",
+   save, mark it stale, and save again. Restore both in that order into a new map: 12 is `present`
+   and there's no gap, since the marked piece only ties. That would hurt a caller who saves in full
+   now and then, and saves just the changed ranges in between.
+3. **`as_marked` can keep older entries than the snapshot's.** The map has [10, 20) at 7 with 12 and
+   15, as from a lagging replica, and the snapshot has it complete at 8 with 12 and 16. After
+   `restore(snapshot, as_marked: true)`, a query shows the deleted 15 as stale and leaves out 16, and
+   the next save does too. The range is a gap, so this only lasts until it can be fetched.
+4. **One `json.Tree` value that's over 100 deep makes the whole snapshot unreadable.** It's written
+   with no complaint, and reading fails with `"pieces[0].entries[0][1]": isn't valid`. Rule 13 of
+   NOTES.md makes no exception for it. I don't count it as this package's bug, since such a tree
+   doesn't read back by itself either, and `json.decode` won't make one. A program has to build it.
