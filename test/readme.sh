@@ -1,5 +1,5 @@
 #!/bin/sh
-# Runs README.md's example of saving and restoring twice, in a project that has added the package.
+# Runs README.md's examples, in a project that has added the package.
 set -eu
 
 package=$PWD
@@ -10,10 +10,22 @@ stet new "$project" tool empty
 cd "$project"
 echo "  may edit chat.json" >> package.stet
 stet add "$package" me/partmap
-awk '/^## Saving and restoring/ { in_section = 1 }
-  in_code && /^```/ { exit }
-  in_code { print }
-  in_section && /^```stet/ { in_code = 1 }' "$package/README.md" > src/main.stet
 
-test "$(stet run src/main.stet)" = "unknown unknown"
-test "$(stet run src/main.stet)" = "present(hi) absent"
+# Runs the first example under a heading, and compares what it prints with the other arguments.
+expect_example() {
+  awk -v heading="$1" 'in_code && /^```/ { exit }
+    in_code { print; next }
+    /^#/ { in_section = $0 == heading }
+    in_section && /^```stet/ { in_code = 1 }' "$package/README.md" > src/main.stet
+  test -s src/main.stet || { echo "README.md has no example under $1" >&2; exit 1; }
+
+  shift
+  stet run src/main.stet > printed
+  printf '%s\n' "$@" | diff - printed
+}
+
+expect_example "### Forgetting while you follow a feed" \
+  "too old for [10, 20) at 8" "unknown [[10, 20)]" "absent"
+
+expect_example "## Saving and restoring" "unknown unknown"
+expect_example "## Saving and restoring" "present(hi) absent"

@@ -132,3 +132,33 @@ test "catching up to the least or the greatest revision is like any other" {
   chat.catch_up(Range.everything(), Int.max_value())
   expect chat.revision_of(5) == Int.max_value() and chat.revision_of(12) == Int.max_value()
 }
+
+fn first_page() -> Page<Int, Text> { page(10, 20, 7, [(12, "hi"), (15, "lunch?")]) }
+
+// Message 15 was deleted at 8, and then its range was forgotten.
+fn forgetful_chat() -> Chat {
+  var chat = Chat.new()
+  _ = chat.load(first_page())
+  _ = chat.load(Page { range: Range.only(15), revision: 8, entries: [] })
+  chat.forget(Range.span(10, 20))
+  chat
+}
+
+test "a change that was forgotten no longer counts as loaded" {
+  var chat = forgetful_chat()
+  expect chat.load(first_page()) == []
+  chat.catch_up(Range.span(10, 20), 9)
+  expect chat.get(15) == :present("lunch?") and chat.gaps(Range.span(10, 20)) == []
+}
+
+test "marking what's forgotten keeps a late page from bringing a deleted message back" {
+  var chat = forgetful_chat()
+  chat.mark_changed(Range.span(10, 20), 8)
+  expect chat.load(first_page()) == [TurnedAway { range: Range.span(10, 20), revision: 8 }]
+
+  chat.catch_up(Range.span(10, 20), 9)
+  expect chat.get(15) == :unknown and chat.gaps(Range.span(10, 20)) == [Range.span(10, 20)]
+
+  expect chat.load(page(10, 20, 9, [(12, "hi")])) == []
+  expect chat.get(15) == :absent
+}
