@@ -42,6 +42,8 @@ pub data Event { title: Text }
 
 pub data Inputs<K: Ordered + Copy, V> {
   changes: List<Change<K, V>>,
+  source: Source<K, V>,
+  steps: List<Step<K, V>>,
   page: Page<K, V>,
   retry: Page<K, V>,
   snapshot: Snapshot<K, V>,
@@ -57,12 +59,13 @@ fn call_everything<K: Key + Ordered + Copy + Owned, V: Copy + Owned>(inputs: Inp
   claim before out_of_room(size) { size >= 1 << 48 }
   claim terminates
 
-  Inputs { changes, page, retry, snapshot, as_marked, edge, key, other_key } = inputs
+  Inputs { changes, source, steps, page, retry, snapshot, as_marked, edge, key, other_key } = inputs
   _ = (Range.only(key), Range<K>.everything(), page.range.has(key), page.range.is_empty())
   _ = (Range.span(key, other_key), Range.between(edge, page.range.high))
   ranges_have_their_keys(key, other_key, key)
   edges_are_in_order(edge, page.range.low, page.range.high, key)
   _ = absence_is_never_in_doubt(changes, key)
+  _ = a_follower_agrees_with_the_source(source, steps, key)
 
   var map = absence_has_a_page(changes, key)
   older_pages_do_no_harm(edit map, page, changes, key)
@@ -534,6 +537,144 @@ fn a_caught_up_range_is_one_piece<K: Key + Ordered + Copy + Owned, V: Copy + Own
   prove if is_ready and pieces.size > 1 { not range.has_above(pieces[1].range.low) }
 
   snapshot
+}
+
+// The true history of a collection: the entries that it started with, and each change since.
+pub data Source<K: Ordered + Copy, V> { original: List<(K, V)>, feed: List<Page<K, V>> }
+
+// What a caller who follows a feed does next.
+pub type Step<K: Ordered + Copy, V> = load_next_change | call(Change<K, V>)
+
+// The harm in following a feed is that a wrong key is vouched for, and so is never fetched again.
+// This caller keeps to README.md's rules. Its pages and snapshots are true, but can be of any age.
+fn a_follower_agrees_with_the_source<K: Key + Ordered + Copy + Owned, V: Copy + Owned>(
+  source: Source<K, V>,
+  steps: [Step<K, V>],
+  key: K,
+) -> PartialMap<K, V> {
+  spec is_truthful = source.is_in_order(key) and every step in steps {
+    if step is :call(change) { source.bears_out(change, key) }
+  }
+
+  claim if is_truthful { source.confirms(result, key) }
+
+  feed = source.feed
+  var map = PartialMap<K, V>.new(), loaded = 0
+  for step in steps {
+    invariant 0 <= loaded <= feed.size
+    invariant if is_truthful { source.confirms(map, key) }
+    invariant if is_truthful {
+      every at in 0..loaded {
+        if feed[at].range.has(key) {
+          map.revision_of(key) is some(known) and known >= feed[at].revision
+        }
+      }
+    }
+
+    match step {
+      :load_next_change => if loaded < feed.size {
+        proof a_change_is_true(source, loaded, key)
+        apply_truth(edit map, :load(feed[loaded]), source, key)
+        loaded += 1
+      }
+      :call(:forget(range)) => {
+        map.forget(range)
+        if loaded > 0 { map.mark_changed(range, feed[loaded - 1].revision) }
+      }
+      :call(:catch_up(range, revision)) => {
+        if loaded < feed.size and feed[loaded].revision <= revision { continue }  // It's too early.
+        proof a_quiet_key_stays(source, map.revision_of(key) else revision, revision, key)
+        map.catch_up(range, revision)
+      }
+      :call(change) => apply_truth(edit map, change, source, key)
+    }
+  }
+
+  map
+}
+
+// Only catching up can make the map wrong, and only forgetting can lower a revision.
+fn apply_truth<K: Key + Ordered + Copy + Owned, V: Copy + Owned>(
+  edit map: PartialMap<K, V>,
+  change: Change<K, V>,
+  source: Source<K, V>,
+  key: K,
+) {
+  proved require change is not :forget(_) | :catch_up(_, _)
+  claim if source.confirms(old map, key) and source.bears_out(change, key) {
+    source.confirms(map, key)
+  }
+
+  claim if (old map).revision_of(key) is some(was) {
+    map.revision_of(key) is some(known) and known >= was
+  }
+
+  claim if revision_given(change, key) is some(given) {
+    map.revision_of(key) is some(known) and known >= given
+  }
+
+  apply(edit map, change)
+}
+
+proof fn a_change_is_true<K: Ordered + Copy, V>(source: Source<K, V>, at: Int, key: K) {
+  require 0 <= at < source.feed.size
+  claim if source.is_in_order(key) { source.bears_out(:load(source.feed[at]), key) }
+}
+
+proof fn a_quiet_key_stays<K: Ordered + Copy, V>(
+  source: Source<K, V>,
+  early: Int,
+  late: Int,
+  key: K,
+) {
+  claim if early <= late
+      and not source.feed.any(change => change.range.has(key) and early < change.revision <= late) {
+    identical(source.value_at(early, key), source.value_at(late, key))
+  }
+}
+
+// Whether no change is bad or older than an earlier one, and no two of this key's share a revision.
+spec fn Source.is_in_order(self, key: K) -> Bool {
+  every j, later in @feed {
+    is_well_formed(later) and every i in 0..j {
+      @feed[i].revision < later.revision
+        or (@feed[i].revision == later.revision
+          and not (@feed[i].range.has(key) and later.range.has(key)))
+    }
+  }
+}
+
+// The value that a key had at a revision, or none if it had no entry.
+spec fn Source.value_at(self, revision: Int, key: K) -> V? {
+  last = @feed.last_where(change => change.range.has(key) and change.revision <= revision)
+  if last is some(change) { value_in(change.entries, key) } else { value_in(@original, key) }
+}
+
+spec fn value_in<K: Ordered + Copy, V>(entries: [(K, V)], key: K) -> V? {
+  at = entries.find_where(entry => entry.0 == key) else return none
+  some(entries[at].1)
+}
+
+// Whether any page or complete piece that a call has for a key is true at its own revision.
+spec fn Source.bears_out(self, change: Change<K, V>, key: K) -> Bool {
+  match change {
+    :load(page) if speaks_for(page, key) =>
+      identical(value_in(page.entries, key), @value_at(page.revision, key))
+    :restore(snapshot, _) if piece_for(snapshot, key) is some(piece) and piece.is_complete =>
+      identical(value_in(piece.entries, key), @value_at(piece.revision, key))
+    else => true
+  }
+}
+
+// Whether a key, if it's present or absent, is as the source had it at that key's revision.
+spec fn Source.confirms<K: Key + Ordered + Copy + Owned, V: Copy + Owned>(
+  self,
+  map: PartialMap<K, V>,
+  key: K,
+) -> Bool {
+  not map.get(key).is_known()
+    or (map.revision_of(key) is some(revision)
+      and identical(map.get(key).held(), @value_at(revision, key)))
 }
 
 // The package's claims are in terms of `Range.has`, so this says what that means. It isn't a lemma,
