@@ -32,6 +32,10 @@ pieces. A caller who knows that a gap is empty can close it with an empty page.
     short or malformed, or has a backward range, fails to read, and never panics.
 14. Catching up never adds or removes an entry, or changes its value.
 15. Catching up never lowers a revision.
+16. If a caller loads the source's changes in order, from the first, catches up no further than that,
+    and marks each range that it forgets as changed at the last revision that it had from the feed,
+    each present or absent key is as the source had it at that key's revision, however late its
+    pages arrive.
 
 ## Other rules
 - Ranges touch only where they share an edge, also for whole numbers. So `span(1, 6)` touches

@@ -66,7 +66,8 @@ for part in chat.load(page) {
 }
 ```
 
-If a part's revision is one that the source will never reach, `forget` its range.
+If a part's revision is one that the source will never reach, `forget` its range. If you follow a
+feed, [mark it as changed](#forgetting-while-you-follow-a-feed) too.
 
 ## Following a feed of changes
 If you load each new message, edit and deletion as a small page, the map remembers each one's
@@ -90,6 +91,40 @@ change that you hadn't loaded yet would be turned away too.
 marked. It takes the revision too, so it needs a page that isn't older, and until then it saves as a
 marked piece of its own. So leave no gaps between new messages, as `Range.only` would by itself:
 start each one's page where the last ended, or have your newest page of history reach `:end`.
+
+### Forgetting while you follow a feed
+A change that was forgotten no longer counts as loaded. A late page could undo it, and catching up
+would then keep that page's entries for good, with no gap to fetch. So **mark each range that you
+forget as changed,** straight away, at the last revision that you had from the feed:
+
+```stet
+import me/partmap { Page, PartialMap, Range }
+
+fn main() {
+  var chat = PartialMap<Int, Text>.new()
+  range = Range.span(10, 20)
+  page = Page<Int, Text> { range, revision: 7, entries: [(12, "hi"), (15, "lunch?")] }
+  _ = chat.load(page)
+
+  deletion = Page<Int, Text> { range: Range.only(15), revision: 8, entries: [] }
+  _ = chat.load(deletion)
+  last_from_feed = deletion.revision
+
+  chat.forget(range)
+  chat.mark_changed(range, last_from_feed)
+
+  // A late copy of the first page can't bring 15 back, so the range is still to be fetched.
+  for part in chat.load(page) { Console.print("too old for {part}") }  // [10, 20) at 8
+  chat.catch_up(range, 9)
+  Console.print("{chat.get(15)} {chat.gaps(range)}")  // unknown [[10, 20)]
+
+  _ = chat.load(Page { range, revision: 9, entries: [(12, "hi")] })
+  Console.print("{chat.get(15)}")  // absent
+}
+```
+
+A change that you never had doesn't count either. So if you join a feed partway, mark everything as
+changed at the revision that you join at.
 
 ## Saving and restoring
 `save(range)`, or `save()` for everything, returns a `Snapshot`. That's a list of `pieces`, which you
@@ -167,10 +202,10 @@ writes one. Stet then checks that changes to your own keys and values can still 
 | `query(range)` | Returns the `entries` and the `gaps` in a range, in order. An entry that's inside a gap is stale. |
 | `gaps(range)`, `complete_ranges(range)` | Return the parts that are still to be fetched, and the rest. |
 | `next(edge)`, `previous(edge)` | Return the nearest `:entry(key, value)`, or the `:gap(range)` that's in the way, or `:nothing` if there's known to be no more. |
-| `forget(range)` | Drops the entries and the revisions. A page of any age can then be loaded there. |
+| `forget(range)` | Drops the entries and the revisions. A page of any age can then be loaded there, so if you follow a feed, [mark the range as changed](#forgetting-while-you-follow-a-feed) straight away. |
 | `mark_stale(range)` | Makes the range a gap, but keeps its entries, and still turns older pages away. Any other page clears the mark, even one that was already on its way. |
 | `mark_changed(range, revision)` | The same, for when you know the revision of a change. A page from before it can't clear the mark, and a part that already has it isn't marked. |
-| `catch_up(range, revision)` | Gives the range this revision, except where it has the same one or a newer one, and leaves its entries and its gaps as they are. Use it when you've loaded every change up to that revision. |
+| `catch_up(range, revision)` | Gives the range this revision, except where it has the same one or a newer one, and leaves its entries and its gaps as they are. Use it when you've loaded every change up to that revision, and marked what you've forgotten. |
 | `save(range)`, `restore(snapshot)` | Copy what's known of a range, and take it back, as above. |
 | `revision_of(key)`, `size()` | Return the revision that's remembered for a key, and the number of entries held. |
 
@@ -212,6 +247,10 @@ one of those is wrong, a key can be absent here though the source has it.
 - Catching up gives each place in its range the greater of its own revision and the new one. It
   changes no entry, no gap, and nothing outside its range. If the range isn't empty, and has no gap
   and no newer revision, `save(range)` then gives one complete piece at that revision.
+- If you load the source's changes in order, from the first, catch up no further than that, and mark
+  what you forget as shown above, each present or absent key is as the source had it at that key's
+  revision, however late your pages arrive. That takes each page and complete piece to be true at its
+  own revision, and no key to change twice at one revision.
 - Only a bad page is refused, and it changes nothing. The failure names its first bad entry, and a
   fault that this entry has.
 - A snapshot's pieces cover just the places in the saved range where a revision is remembered, and
@@ -241,8 +280,8 @@ package's `out_of_room`, and the other is in `sorted`, behind it.
 These are only tested:
 - The words that edges, ranges, answers, snapshots and failures print.
 - A backward range is refused with `BackwardRange`, and `save()` with no range saves everything.
-- The saved form is as shown above, bad JSON fails to read, and the example of saving and restoring
-  runs.
+- The saved form is as shown above, bad JSON fails to read, and the examples of forgetting and of
+  saving and restoring run.
 - A million entries work, with a trip through JSON or a `catch_up` in under 10 seconds. Otherwise,
   speed and memory were only measured.
 

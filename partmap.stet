@@ -403,7 +403,8 @@ pub fn PartialMap.load(edit self, take page: Page<K, V>) -> List<TurnedAway<K>> 
 }
 
 // Drops all that the map has in a range, to save memory. That includes its revisions, so a page of
-// any age can then be loaded there.
+// any age can then be loaded there. If you follow a feed, call `mark_changed` straight afterward,
+// with the last revision that you had from it.
 pub fn PartialMap.forget(edit self, range: Range<K>) {
   claim never panics except [out_of_room]
   claim terminates
