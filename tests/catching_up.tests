@@ -162,3 +162,18 @@ test "marking what's forgotten keeps a late page from bringing a deleted message
   expect chat.load(page(10, 20, 9, [(12, "hi")])) == []
   expect chat.get(15) == :absent
 }
+
+test "a change that an early catch-up turned away is lost, until its part is marked stale" {
+  var chat = Chat.new()
+  _ = chat.load(first_page())
+  chat.catch_up(Range.span(10, 20), 9)
+  parts = chat.load(Page { range: Range.only(13), revision: 8, entries: [(13, "x")] })
+  expect parts == [TurnedAway { range: Range.only(13), revision: 9 }]
+  expect chat.get(13) == :absent and chat.gaps(Range.span(10, 20)) == []
+
+  chat.mark_stale(parts[0].range)
+  expect chat.get(13) == :unknown and chat.gaps(Range.span(10, 20)) == [Range.only(13)]
+
+  expect chat.load(Page { range: Range.only(13), revision: 9, entries: [(13, "x")] }) == []
+  expect chat.get(13) == :present("x")
+}
