@@ -56,9 +56,12 @@ If a server cuts a page short, give the page just the range that it did cover, a
 `TurnedAway`, with its `range` and the newer `revision` that's remembered there. Touching parts with
 the same revision are one part. If you don't care, write `_ = chat.load(page)`.
 
-A part that's turned away but complete is no trouble, since the map already has something newer
-there. But a marked part stays a gap until a page has at least the part's revision, which a lagging
-replica's may not. So a loop that fetches gaps has to stop, as the demo's does, or wait:
+A part that's turned away but complete is no trouble, **so long as no `catch_up` there came too
+early.** After one that did, the map has the newer revision without the change, and no gap shows it.
+If one may have, call `mark_stale(part.range)`, and fetch that part again.
+
+A marked part stays a gap until a page has at least the part's revision, which a lagging replica's
+may not. So a loop that fetches gaps has to stop, as the demo's does, or wait:
 
 ```stet
 for part in chat.load(page) {
@@ -85,7 +88,8 @@ Console.print("{chat.save()}")  // snapshot([complete([10, 21) at 9: [(12, hi), 
 The range keeps its entries and takes that revision, except where it has the same one or a newer
 one. The revision then counts as a page's does: an older page is turned away, one that ties is
 accepted, and `mark_changed` at that revision does nothing. The map takes your word for it, so a
-change that you hadn't loaded yet would be turned away too.
+change that you hadn't loaded yet would be turned away too. If that may have happened,
+[mark that part stale and fetch it again](#pages-that-are-too-old).
 
 **A gap stays a gap,** since a feed doesn't tell you what was never fetched, or was forgotten or
 marked. It takes the revision too, so it needs a page that isn't older, and until then it saves as a
@@ -280,6 +284,8 @@ package's `out_of_room`, and the other is in `sorted`, behind it.
 These are only tested:
 - The words that edges, ranges, answers, snapshots and failures print.
 - A backward range is refused with `BackwardRange`, and `save()` with no range saves everything.
+- A caller who catches up too early, but marks stale each change that's turned away, has just the
+  source's entries once it has loaded the rest of the feed and fetched its gaps.
 - The saved form is as shown above, bad JSON fails to read, and the examples of forgetting and of
   saving and restoring run.
 - A million entries work, with a trip through JSON or a `catch_up` in under 10 seconds. Otherwise,
