@@ -90,6 +90,46 @@ test "a snapshot that's restored as marked vouches for nothing" {
   expect chat.gaps(Range.span(10, 40)) == [Range.span(10, 20), Range.span(22, 40)]
 }
 
+fn first_page() -> Page<Int, Text> { page(10, 20, 7, [(12, "hi"), (15, "lunch?")]) }
+
+fn newer_piece() -> Piece<Int, Text> { complete(10, 20, 8, [(12, "hello"), (16, "new")]) }
+
+test "a complete piece that's restored as marked replaces an older page, whichever comes first" {
+  var chat = Chat.new()
+  is_page_first = each(true, false)
+  if is_page_first { _ = chat.load(first_page()) }
+  chat.restore(snapshot([newer_piece()]), as_marked: true)
+  if not is_page_first { _ = chat.load(first_page()) }
+
+  expect "{chat.save()}" == "snapshot([marked([10, 20) at 8: [(12, hello), (16, new)])])"
+  expect chat.get(16) == :stale("new") and chat.size() == 2
+  expect chat.get(15) == :unknown and chat.revision_of(15) == 8
+}
+
+test "a piece that was saved as marked leaves the map's own entries" {
+  var chat = Chat.new()
+  _ = chat.load(first_page())
+  chat.restore(
+    snapshot([Piece { ..newer_piece(), is_complete: false }]),
+    as_marked: each(false, true),
+  )
+  expect "{chat.save()}" == "snapshot([marked([10, 20) at 8: [(12, hi), (15, lunch?)])])"
+}
+
+test "restoring as marked settles each place by itself" {
+  var chat = Chat.new()
+  _ = chat.load(page(0, 10, 7, [(3, "a")]))
+  _ = chat.load(page(10, 20, 8, [(12, "b")]))
+  _ = chat.load(page(20, 30, 9, [(25, "c")]))
+  chat.mark_changed(Range.span(30, 40), 7)
+
+  piece = complete(0, 50, 8, [(4, "v"), (13, "w"), (26, "x"), (35, "y"), (45, "z")])
+  chat.restore(snapshot([piece]), as_marked: true)
+  expect "{chat.save()}"
+    == "snapshot([marked([0, 10) at 8: [(4, v)]), complete([10, 20) at 8: [(12, b)]), "
+      + "complete([20, 30) at 9: [(25, c)]), marked([30, 50) at 8: [(35, y), (45, z)])])"
+}
+
 test "a mark that's made before restoring loses the saved entries, or is lost itself" {
   var changed = Chat.new(), stale = Chat.new()
   changed.mark_changed(Range.span(10, 20), 8)
