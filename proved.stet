@@ -76,6 +76,7 @@ fn call_everything<K: Key + Ordered + Copy + Owned, V: Copy + Owned>(inputs: Inp
   _ = a_new_map_knows_what_was_saved(map, page.range, key, edge)
   a_snapshot_is_never_news(edit map, snapshot, as_marked, key, edge)
   a_marked_piece_vouches_for_nothing(edit map, snapshot, as_marked, key)
+  _ = restoring_as_marked_loses_nothing(map, snapshot, key, edge)
   catching_up_hides_nothing(edit map, page.range, page.revision, key, edge)
   _ = a_caught_up_range_is_one_piece(edit map, page.range, page.revision)
 }
@@ -465,6 +466,24 @@ fn a_marked_piece_vouches_for_nothing<K: Key + Ordered + Copy + Owned, V: Copy +
   }
 
   map.restore(snapshot, as_marked)
+}
+
+// The harm in distrusting a snapshot is that the user is left with other entries or revisions than
+// if they'd trusted it. This returns the map both ways.
+fn restoring_as_marked_loses_nothing<K: Key + Ordered + Copy + Owned, V: Copy + Owned>(
+  map: PartialMap<K, V>,
+  snapshot: Snapshot<K, V>,
+  key: K,
+  edge: Edge<K>,
+) -> (PartialMap<K, V>, PartialMap<K, V>) {
+  claim succeeds == are_restorable(snapshot.pieces)
+  claim if succeeds { identical(result.0.get(key).held(), result.1.get(key).held()) }
+  claim if succeeds { result.0.status_above(edge).revision == result.1.status_above(edge).revision }
+
+  var trusted = copy map, marked = copy map
+  trusted.restore(snapshot)
+  marked.restore(snapshot, as_marked: true)
+  (trusted, marked)
 }
 
 // The harm in catching up is that the user never fetches what's missing, loses an entry, or has an

@@ -113,7 +113,7 @@ fn Pair.apply_to_model(edit self, step: Step, number: Int) {
         @model[cell] = match @model[cell].revision {
           none => saved
           some(remembered) if remembered >= part.revision => @model[cell]
-          some(_) if saved.is_complete => saved
+          some(_) if part.is_complete => saved
           some(_) => Cell { ..saved, value: @model[cell].value }
         }
       }
