@@ -36,6 +36,8 @@ pieces. A caller who knows that a gap is empty can close it with an empty page.
     and marks each range that it forgets as changed at the last revision that it had from the feed,
     each present or absent key is as the source had it at that key's revision, however late its
     pages arrive.
+17. Restoring as marked leaves the same entries and revisions as restoring without it, and never
+    makes a key present or absent.
 
 ## Other rules
 - Ranges touch only where they share an edge, also for whole numbers. So `span(1, 6)` touches
@@ -64,8 +66,9 @@ pieces. A caller who knows that a gap is empty can close it with an empty page.
 - A snapshot's pieces cover just the places in the saved range where a revision is remembered, even
   those with no entry or no key. Pieces and entries are in ascending order, and no piece has an empty
   range. Touching pieces are one just if they have the same revision and the same mark.
-- Where the map remembers an older revision, a complete piece replaces what's there. A marked piece
-  marks the place as changed, and the map keeps its own entries.
+- Where the map remembers an older revision, a complete piece replaces what's there. If it's restored
+  as marked, it leaves the place marked at its revision. A piece that was saved as marked marks the
+  place as changed, and the map keeps its own entries.
 - A snapshot is refused if a piece starts before the previous one ends, has an entry outside its
   range or repeats a key, however old the piece is. A piece with an empty range has to be in order
   too, and then does nothing.

@@ -175,8 +175,9 @@ remember their revision even where nothing is loaded. An older piece then loses 
 no entries to show there, where you could have had stale ones. And `mark_stale` does nothing where
 nothing is loaded, so a snapshot that's restored afterward would be trusted there.
 
-If you don't trust what you saved, write `restore(snapshot, as_marked: true)`, which restores every
-piece as if it were marked. Their revisions still turn older pages away.
+If you don't trust what you saved, write `restore(snapshot, as_marked: true)`. That leaves the same
+entries and revisions, but marks each place that it changes. So a complete piece still replaces older
+entries, with stale ones, and its revision still turns older pages away.
 
 A snapshot is refused whole, with `BadSnapshot`, if a piece starts before the previous one ends, has
 an entry outside its range, or repeats a key. The failure has the first such `piece`, counting from
@@ -231,8 +232,8 @@ one of those is wrong, a key can be absent here though the source has it.
 - After any history of calls, a key is absent just when both of these hold:
   - The last page or complete piece that was accepted for it left it out. A page is accepted if it's
     valid and isn't older than the key's revision. A piece has to be newer.
-  - It hasn't since been forgotten or marked. `mark_changed` and a marked piece only count if they're
-    newer than the key's revision, which catching up may have raised.
+  - It hasn't since been forgotten or marked. `mark_changed` and a piece that's marked, or restored
+    as marked, only count if they're newer than the key's revision, which catching up may have raised.
 - `next` and `previous` pass over absent keys alone, and over no gap. The entry or gap that they
   return is real, and a gap is as long as it can be on that side of the edge.
 - While a key is remembered, an older page or piece can't change its entry or bring back a deleted
@@ -265,6 +266,8 @@ one of those is wrong, a key can be absent here though the source has it.
 - Restoring does what its table says, and changes nothing outside the pieces. So it never changes a
   place that has the same revision or a newer one, and a marked piece never makes a key present or
   absent.
+- Restoring as marked leaves the same entries and revisions as restoring without it, and never makes
+  a key present or absent.
 - Only a bad snapshot is refused, and it changes nothing. The failure names its first bad piece, and
   a fault that this piece has.
 - `json.decode_saved` reads back exactly the snapshot that `json.encode` wrote.

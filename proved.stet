@@ -113,7 +113,7 @@ fn try_to_restore<K: Key + Ordered + Copy + Owned, V: Copy + Owned>(
 ) {
   claim every key: K {
     if piece_for(snapshot, key) is some(piece) {
-      map.has_settled_key(old map, piece, piece.is_complete and not as_marked, key)
+      map.has_settled_key(old map, piece, as_marked, key)
     } else {
       map.agrees_with(old map, key)
     }
@@ -347,10 +347,9 @@ spec fn is_outranked<K: Ordered + Copy, V>(change: Change<K, V>, revision: Int, 
     :load(page) => page.revision < revision or not speaks_for(page, key)
     :forget(range) => not range.has(key)
     :mark_stale(_) | :mark_changed(_, _) | :catch_up(_, _) => true
-    :restore(snapshot, as_marked) => as_marked
-      or not (piece_for(snapshot, key) is some(piece)
-        and piece.is_complete
-        and piece.revision > revision)
+    :restore(snapshot, _) => not (piece_for(snapshot, key) is some(piece)
+      and piece.is_complete
+      and piece.revision > revision)
   }
 }
 
@@ -477,8 +476,13 @@ fn restoring_as_marked_loses_nothing<K: Key + Ordered + Copy + Owned, V: Copy + 
   edge: Edge<K>,
 ) -> (PartialMap<K, V>, PartialMap<K, V>) {
   claim succeeds == are_restorable(snapshot.pieces)
-  claim if succeeds { identical(result.0.get(key).held(), result.1.get(key).held()) }
-  claim if succeeds { result.0.status_above(edge).revision == result.1.status_above(edge).revision }
+  claim if succeeds {
+    identical(result.0.get(key).held(), result.1.get(key).held())
+  }
+
+  claim if succeeds {
+    result.0.status_above(edge).revision == result.1.status_above(edge).revision
+  }
 
   var trusted = copy map, marked = copy map
   trusted.restore(snapshot)

@@ -109,7 +109,7 @@ fn PartialMap.pieces_at(self, range: Range<K>, revision: Int) -> List<Piece<K, V
 }
 
 // Takes a snapshot back, except where the map remembers the same revision or a newer one. With
-// `as_marked`, every piece is restored as if it were marked.
+// `as_marked`, the map gets the same entries and revisions, but each place that changes is marked.
 pub fn PartialMap.restore(edit self, take snapshot: Snapshot<K, V>, as_marked: Bool = false)
     fails BadSnapshot {
   spec given = (old snapshot).pieces
@@ -122,9 +122,7 @@ pub fn PartialMap.restore(edit self, take snapshot: Snapshot<K, V>, as_marked: B
 
   // Each place in a piece is settled by itself, even one between keys.
   claim if succeeds {
-    every piece in given {
-      @has_settled(old self, piece, piece.is_complete and not as_marked)
-    }
+    every piece in given { @has_settled(old self, piece, as_marked) }
   }
 
   // Nothing changes outside the pieces.
@@ -140,9 +138,7 @@ pub fn PartialMap.restore(edit self, take snapshot: Snapshot<K, V>, as_marked: B
 
   check_pieces(snapshot.pieces)
   for index, piece in take snapshot.pieces {
-    invariant every done in given[..index] {
-      @has_settled(old self, done, done.is_complete and not as_marked)
-    }
+    invariant every done in given[..index] { @has_settled(old self, done, as_marked) }
 
     invariant every key: K {
       if not given[..index].any(done => done.range.has(key)) { @agrees_with(old self, key) }
@@ -154,16 +150,15 @@ pub fn PartialMap.restore(edit self, take snapshot: Snapshot<K, V>, as_marked: B
       }
     }
 
-    is_complete = piece.is_complete and not as_marked
-    @restore_piece(Piece { ..piece, is_complete })
+    @restore_piece(piece, as_marked)
   }
 }
 
-fn PartialMap.restore_piece(edit self, take piece: Piece<K, V>) {
+fn PartialMap.restore_piece(edit self, take piece: Piece<K, V>, as_marked: Bool) {
   spec given = old piece
 
   proved require are_well_placed(piece.range, piece.entries)
-  claim @has_settled(old self, given, given.is_complete)
+  claim @has_settled(old self, given, as_marked)
   claim every key: K {
     if not given.range.has(key) { @agrees_with(old self, key) }
   }
@@ -223,7 +218,7 @@ fn PartialMap.restore_piece(edit self, take piece: Piece<K, V>) {
     }
   }
 
-  advance(edit @revisions, edit @complete, range, revision, is_complete)
+  advance(edit @revisions, edit @complete, range, revision, is_complete and not as_marked)
 }
 
 // A marked piece's entries may be older than its revision, and so older than the map's own.
@@ -317,16 +312,15 @@ pub spec fn is_first_bad_piece<K: Ordered + Copy, V>(
   is_at_fault and every at in 0..bad.piece { is_restorable(pieces, at) }
 }
 
-// Whether each place in a piece is as restoring should leave it, if the piece counts as complete or
-// as marked.
+// Whether each place in a piece is as restoring should leave it.
 pub spec fn PartialMap.has_settled(
   self,
   before: PartialMap<K, V>,
   piece: Piece<K, V>,
-  is_complete: Bool,
+  as_marked: Bool,
 ) -> Bool {
   (every key: K {
-    if piece.range.has(key) { @has_settled_key(before, piece, is_complete, key) }
+    if piece.range.has(key) { @has_settled_key(before, piece, as_marked, key) }
   })
     and every edge: Edge<K> {
       if piece.range.has_above(edge) {
@@ -335,7 +329,7 @@ pub spec fn PartialMap.has_settled(
           == if was.revision is some(known) and known >= piece.revision {
             was
           } else {
-            Status { is_complete, revision: piece.revision }
+            Status { is_complete: piece.is_complete and not as_marked, revision: piece.revision }
           }
       }
     }
@@ -345,15 +339,15 @@ pub spec fn PartialMap.has_settled_key(
   self,
   before: PartialMap<K, V>,
   piece: Piece<K, V>,
-  is_complete: Bool,
+  as_marked: Bool,
   key: K,
 ) -> Bool {
   match before.revision_of(key) {
     some(known) if known >= piece.revision => @agrees_with(before, key)
-    some(_) if not is_complete =>
+    some(_) if not piece.is_complete =>
       @revision_of(key) == piece.revision and is_marked(before.get(key), @get(key))
     else => @revision_of(key) == piece.revision
-      and @get(key).is_known() == is_complete
+      and @get(key).is_known() == (piece.is_complete and not as_marked)
       and piece.gives(key, @get(key).held())
   }
 }

@@ -78,6 +78,15 @@ fn main() {
     restored.size() == entry_count and restored.revision_of(0) == 1
   })
 
+  time_step("restore everything as marked, over older entries, in under 10 s", () => {
+    var older = copy map
+    start = Clock.monotonic()
+    older.restore(restored.save(), as_marked: true)
+    Clock.monotonic() - start < 10s
+      and older.size() == entry_count
+      and older.gaps(loaded) == [loaded]
+  })
+
   time_step("mark and reload every page", () => {
     for index in order {
       page = page_at(index, page_count + index)
