@@ -27,5 +27,8 @@ expect_example() {
 expect_example "### Forgetting while you follow a feed" \
   "too old for [10, 20) at 8" "unknown [[10, 20)]" "absent"
 
+expect_example "### Fetching while you follow a feed" \
+  "snapshot([complete([10, 20) at 8: [(12, hi), (15, lunch?)])])" "present(old)"
+
 expect_example "## Saving and restoring" "unknown unknown"
 expect_example "## Saving and restoring" "present(hi) absent"

@@ -177,3 +177,36 @@ test "a change that an early catch-up turned away is lost, until its part is mar
   expect chat.load(Page { range: Range.only(13), revision: 9, entries: [(13, "x")] }) == []
   expect chat.get(13) == :present("x")
 }
+
+fn catch_up_complete_ranges(edit chat: Chat, revision: Int) {
+  for range in chat.complete_ranges(Range.everything()) { chat.catch_up(range, revision) }
+}
+
+test "catching up everything turns away a page that's on its way to a gap" {
+  var chat = Chat.new()
+  _ = chat.load(first_page())
+  chat.catch_up(Range.everything(), 8)
+  expect chat.load(page(0, 10, 7, [(3, "old")]))
+    == [TurnedAway { range: Range.span(0, 10), revision: 8 }]
+
+  expect chat.get(3) == :unknown
+}
+
+test "catching up only the complete ranges lets that page in" {
+  var chat = Chat.new()
+  _ = chat.load(first_page())
+  catch_up_complete_ranges(edit chat, 8)
+  expect chat.load(page(0, 10, 7, [(3, "old")])) == []
+  expect chat.get(3) == :present("old")
+}
+
+test "catching up only the complete ranges keeps gaps from adding pieces" {
+  var chat = Chat.new()
+  for n in 0..1000 {
+    _ = chat.load(Page { range: Range.only(n), revision: n + 1, entries: [(n, "hi")] })
+  }
+
+  catch_up_complete_ranges(edit chat, 1000)
+  pieces = chat.save().pieces
+  expect pieces.size == 1000 and pieces.all(piece => piece.is_complete and piece.revision == 1000)
+}
