@@ -79,6 +79,7 @@ fn call_everything<K: Key + Ordered + Copy + Owned, V: Copy + Owned>(inputs: Inp
   _ = restoring_as_marked_loses_nothing(map, snapshot, key, edge)
   catching_up_hides_nothing(edit map, page.range, page.revision, key, edge)
   _ = a_caught_up_range_is_one_piece(edit map, page.range, page.revision)
+  catching_up_complete_ranges_spares_the_gaps(edit map, page.range, page.revision, edge)
 }
 
 pub type Change<K: Ordered + Copy, V> =
@@ -560,6 +561,25 @@ fn a_caught_up_range_is_one_piece<K: Key + Ordered + Copy + Owned, V: Copy + Own
   prove if is_ready and pieces.size > 1 { not range.has_above(pieces[1].range.low) }
 
   snapshot
+}
+
+// The harm in catching up a gap is that the page that's on its way there is turned away, or that
+// the gap starts to save as a piece. Neither happens if only the complete ranges are caught up.
+fn catching_up_complete_ranges_spares_the_gaps<K: Key + Ordered + Copy + Owned, V: Copy + Owned>(
+  edit map: PartialMap<K, V>,
+  range: Range<K>,
+  revision: Int,
+  edge: Edge<K>,
+) {
+  spec before = (old map).status_above(edge)
+
+  claim if not before.is_complete { map.status_above(edge) == before }
+
+  for part in map.complete_ranges(range) {
+    invariant if not before.is_complete { map.status_above(edge) == before }
+
+    map.catch_up(part, revision)
+  }
 }
 
 // The true history of a collection: the entries that it started with, and each change since.
