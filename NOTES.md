@@ -1,13 +1,7 @@
 # Notes
 
 ## Open questions about the spec
-**Should catching up close the gaps in its range?** The ticket says that it's as if the range had
-been fetched again with just the entries that the map holds, and that it then saves as one piece.
-Where the range was never loaded, or was forgotten or marked, that would call keys absent that the
-source may well have, and pass stale entries off as present. A feed of changes says nothing of the
-messages that were there before it. That breaks rule 1, so for now **a gap stays a gap**. It does
-take the revision, so the rest of the ticket holds there, but a range with a gap saves as several
-pieces. A caller who knows that a gap is empty can close it with an empty page.
+None.
 
 ## Rules that must always hold
 1. A key is called absent only inside a range that's known to be complete.

@@ -130,6 +130,32 @@ fn main() {
 A change that you never had doesn't count either. So if you join a feed partway, mark everything as
 changed at the revision that you join at.
 
+### Fetching while you follow a feed
+If you catch up a gap while its page is on its way, the page is turned away, though nothing there
+has changed. On a busy feed, so is every retry. So **while pages are on their way, catch up only the
+complete ranges.** That also keeps gaps from adding pieces to a snapshot:
+
+```stet
+import me/partmap { Page, PartialMap, Range }
+
+fn main() {
+  var chat = PartialMap<Int, Text>.new()
+  entries: List<(Int, Text)> = [(12, "hi"), (15, "lunch?")]
+  _ = chat.load(Page { range: Range.span(10, 20), revision: 7, entries })
+
+  // The feed reaches 8 while this page is on its way.
+  history = Page<Int, Text> { range: Range.span(0, 10), revision: 7, entries: [(3, "old")] }
+  for range in chat.complete_ranges(Range.everything()) { chat.catch_up(range, 8) }
+  Console.print("{chat.save()}")  // snapshot([complete([10, 20) at 8: [(12, hi), (15, lunch?)])])
+
+  for part in chat.load(history) { Console.print("too old for {part}") }  // There are none.
+  Console.print("{chat.get(3)}")  // present(old)
+}
+```
+
+Still load each change that falls in a gap, or the page that arrives later would be caught up
+without it.
+
 ## Saving and restoring
 `save(range)`, or `save()` for everything, returns a `Snapshot`. That's a list of `pieces`, which you
 can read or build. Each `Piece` has a `range`, a `revision`, `is_complete` (false if it's marked) and
@@ -210,7 +236,7 @@ writes one. Stet then checks that changes to your own keys and values can still 
 | `forget(range)` | Drops the entries and the revisions. A page of any age can then be loaded there, so if you follow a feed, [mark the range as changed](#forgetting-while-you-follow-a-feed) straight away. |
 | `mark_stale(range)` | Makes the range a gap, but keeps its entries, and still turns older pages away. Any other page clears the mark, even one that was already on its way. |
 | `mark_changed(range, revision)` | The same, for when you know the revision of a change. A page from before it can't clear the mark, and a part that already has it isn't marked. |
-| `catch_up(range, revision)` | Gives the range this revision, except where it has the same one or a newer one, and leaves its entries and its gaps as they are. Use it when you've loaded every change up to that revision, and marked what you've forgotten. |
+| `catch_up(range, revision)` | Gives the range this revision, except where it has the same one or a newer one, and leaves its entries and its gaps as they are. Use it when you've loaded every change up to that revision, and marked what you've forgotten. While pages are on their way, [catch up only the complete ranges](#fetching-while-you-follow-a-feed). |
 | `save(range)`, `restore(snapshot)` | Copy what's known of a range, and take it back, as above. |
 | `revision_of(key)`, `size()` | Return the revision that's remembered for a key, and the number of entries held. |
 
@@ -252,6 +278,8 @@ one of those is wrong, a key can be absent here though the source has it.
 - Catching up gives each place in its range the greater of its own revision and the new one. It
   changes no entry, no gap, and nothing outside its range. If the range isn't empty, and has no gap
   and no newer revision, `save(range)` then gives one complete piece at that revision.
+- Catching up only the complete ranges leaves each gap's revision as it was. So the gap accepts the
+  same pages, and one where nothing is remembered is still left out of a snapshot.
 - If you load the source's changes in order, from the first, catch up no further than that, and mark
   what you forget as shown above, each present or absent key is as the source had it at that key's
   revision, however late your pages arrive. That takes each page and complete piece to be true at its
@@ -289,8 +317,8 @@ These are only tested:
 - A backward range is refused with `BackwardRange`, and `save()` with no range saves everything.
 - A caller who catches up too early, but marks stale each change that's turned away, has just the
   source's entries once it has loaded the rest of the feed and fetched its gaps.
-- The saved form is as shown above, bad JSON fails to read, and the examples of forgetting and of
-  saving and restoring run.
+- The saved form is as shown above, bad JSON fails to read, and the examples of forgetting,
+  fetching, and saving and restoring run.
 - A million entries work, with a trip through JSON or a `catch_up` in under 10 seconds. Otherwise,
   speed and memory were only measured.
 

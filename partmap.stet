@@ -477,6 +477,7 @@ pub fn PartialMap.mark_changed(edit self, range: Range<K>, revision: Int) {
 // Says that the map has had every change to a range up to this revision. The range takes the
 // revision, except where it has the same one or a newer one. A gap stays a gap, since having had
 // the changes says nothing of the entries that were never fetched, or were forgotten or marked.
+// It does take the revision, so while pages are on their way, catch up only the complete ranges.
 pub fn PartialMap.catch_up(edit self, range: Range<K>, revision: Int) {
   claim never panics except [out_of_room]
   claim terminates
