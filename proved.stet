@@ -74,6 +74,7 @@ fn call_everything<K: Key + Ordered + Copy + Owned, V: Copy + Owned>(inputs: Inp
   _ = (map.size(), map.get(key), map.revision_of(key), map.next(edge), map.previous(edge))
   _ = (map.query(page.range), map.gaps(page.range), map.complete_ranges(page.range))
   _ = a_new_map_knows_what_was_saved(map, page.range, key, edge)
+  _ = restoring_newest_first_loses_nothing(edit map, page.range, changes, retry.range, key)
   a_snapshot_is_never_news(edit map, snapshot, as_marked, key, edge)
   a_marked_piece_vouches_for_nothing(edit map, snapshot, as_marked, key)
   _ = restoring_as_marked_loses_nothing(map, snapshot, key, edge)
@@ -430,6 +431,36 @@ fn a_new_map_knows_what_was_saved<K: Key + Ordered + Copy + Owned, V: Copy + Own
   }
 
   map
+}
+
+// The harm in keeping several snapshots is that an older one undoes what happened since, such as a
+// mark. This saves before and after some changes, and restores both into a new map, newest first.
+fn restoring_newest_first_loses_nothing<K: Key + Ordered + Copy + Owned, V: Copy + Owned>(
+  edit map: PartialMap<K, V>,
+  older_range: Range<K>,
+  changes: [Change<K, V>],
+  newer_range: Range<K>,
+  key: K,
+) -> PartialMap<K, V> {
+  claim succeeds
+  claim if newer_range.has(key) and not changes.any(change => forgets(change, key)) {
+    succeeds and result.agrees_with(map, key)
+  }
+
+  older = map.save(older_range)
+  for index, change in changes {
+    invariant if (old map).revision_of(key) is some(was)
+        and not changes[..index].any(done => forgets(done, key)) {
+      map.revision_of(key) is some(known) and known >= was
+    }
+
+    apply(edit map, change)
+  }
+
+  // This saves the newer snapshot, and restores it into a new map.
+  var restored = a_new_map_knows_what_was_saved(map, newer_range, key, :before(key))
+  restored.restore(older)
+  restored
 }
 
 // The harm in restoring is that old news from the disk undoes what was just fetched. So a place

@@ -200,3 +200,19 @@ test "empty ranges and entries in any order are accepted" {
   chat.restore(snapshot([complete(0, 10, 1, [(7, "b"), (3, "a")]), complete(10, 10, 2, [])]))
   expect "{chat.save()}" == "snapshot([complete([0, 10) at 1: [(3, a), (7, b)])])"
 }
+
+test "a mark that's made between two snapshots is only kept if the newer is restored first" {
+  var chat = Chat.new()
+  _ = chat.load(first_page())
+  older = chat.save()
+  chat.mark_stale(Range.span(10, 20))
+  newer = chat.save()
+
+  var newest_first = Chat.new(), oldest_first = Chat.new()
+  for saved in [newer, older] { newest_first.restore(saved) }
+  expect newest_first.get(12) == :stale("hi")
+  expect newest_first.gaps(Range.span(10, 20)) == [Range.span(10, 20)]
+
+  for saved in [older, newer] { oldest_first.restore(saved) }
+  expect oldest_first.get(12) == :present("hi")
+}
