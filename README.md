@@ -201,6 +201,10 @@ remember their revision even where nothing is loaded. An older piece then loses 
 no entries to show there, where you could have had stale ones. And `mark_stale` does nothing where
 nothing is loaded, so a snapshot that's restored afterward would be trusted there.
 
+**Restore several snapshots newest first.** `mark_stale` doesn't change a revision, so of two
+snapshots that tie, the map can't tell which is newer, and keeps the first. Oldest first, you'd lose a
+mark that you made between them.
+
 If you don't trust what you saved, write `restore(snapshot, as_marked: true)`. That leaves the same
 entries and revisions, but marks each place that it changes. So a complete piece still replaces older
 entries, with stale ones, and its revision still turns older pages away.
@@ -237,7 +241,7 @@ writes one. Stet then checks that changes to your own keys and values can still 
 | `mark_stale(range)` | Makes the range a gap, but keeps its entries, and still turns older pages away. Any other page clears the mark, even one that was already on its way. |
 | `mark_changed(range, revision)` | The same, for when you know the revision of a change. A page from before it can't clear the mark, and a part that already has it isn't marked. |
 | `catch_up(range, revision)` | Gives the range this revision, except where it has the same one or a newer one, and leaves its entries and its gaps as they are. Use it when you've loaded every change up to that revision, and marked what you've forgotten. While pages are on their way, [catch up only the complete ranges](#fetching-while-you-follow-a-feed). |
-| `save(range)`, `restore(snapshot)` | Copy what's known of a range, and take it back, as above. |
+| `save(range)`, `restore(snapshot)` | Copy what's known of a range, and take it back, as above. Restore several snapshots newest first. |
 | `revision_of(key)`, `size()` | Return the revision that's remembered for a key, and the number of entries held. |
 
 `get`, `next` and `previous` take logarithmic time. The calls on a range also take time for what's
@@ -291,6 +295,8 @@ one of those is wrong, a key can be absent here though the source has it.
   is empty, and two touch only if their revisions or marks differ.
 - A new map that restores what was saved knows just what the saved map knew in that range, with the
   same entries, gaps and revisions, and knows nothing outside it.
+- Restoring an older snapshot of the same map after that changes no key in that range, unless the key
+  was forgotten between the two saves.
 - Restoring does what its table says, and changes nothing outside the pieces. So it never changes a
   place that has the same revision or a newer one, and a marked piece never makes a key present or
   absent.

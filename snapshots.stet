@@ -110,6 +110,7 @@ fn PartialMap.pieces_at(self, range: Range<K>, revision: Int) -> List<Piece<K, V
 
 // Takes a snapshot back, except where the map remembers the same revision or a newer one. With
 // `as_marked`, the map gets the same entries and revisions, but each place that changes is marked.
+// Restore several snapshots newest first, since the one that's restored first wins a tie.
 pub fn PartialMap.restore(edit self, take snapshot: Snapshot<K, V>, as_marked: Bool = false)
     fails BadSnapshot {
   spec given = (old snapshot).pieces
