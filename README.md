@@ -128,7 +128,8 @@ fn main() {
 ```
 
 A change that you never had doesn't count either. So if you join a feed partway, mark everything as
-changed at the revision that you join at.
+changed at the revision that you join at. And a restart forgets each range that you didn't save, so
+mark those once you've restored.
 
 ### Fetching while you follow a feed
 If you catch up a gap while its page is on its way, the page is turned away, though nothing there
