@@ -688,6 +688,18 @@ fn apply_truth<K: Key + Ordered + Copy + Owned, V: Copy + Owned>(
   }
 
   apply(edit map, change)
+
+  // These two steps say which entry the key now has, which saves a long search.
+  prove if change is :load(page) and is_well_formed(page) and (old map).accepts(page, key) {
+    identical(map.get(key).held(), value_in(page.entries, key))
+  }
+
+  prove if change is :restore(snapshot, _)
+      and piece_for(snapshot, key) is some(piece)
+      and piece.is_complete
+      and is_news(piece, (old map).revision_of(key)) {
+    identical(map.get(key).held(), value_in(piece.entries, key))
+  }
 }
 
 proof fn a_change_is_true<K: Ordered + Copy, V>(source: Source<K, V>, at: Int, key: K) {
