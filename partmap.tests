@@ -1,8 +1,4 @@
-type Chat = PartialMap<Int, Text>
-
-fn page(first: Int, limit: Int, revision: Int, take entries: List<(Int, Text)>) -> Page<Int, Text> {
-  Page { range: Range.span(first, limit), revision, entries }
-}
+import ./tests/helpers { Chat, deletion, first_page, page, part }
 
 test "a key is present, absent or unknown" {
   var chat = Chat.new()
@@ -33,7 +29,7 @@ test "an older page only fills in around what's newer" {
 
 test "a deletion that arrives before its page still holds" {
   var chat = Chat.new()
-  _ = chat.load(Page { range: Range.only(15), revision: 2, entries: [] })
+  _ = chat.load(deletion(15, 2))
   _ = chat.load(page(10, 20, 1, [(14, "kept"), (15, "deleted")]))
   expect chat.get(14) == :present("kept") and chat.get(15) == :absent
 }
@@ -202,15 +198,12 @@ test "a page from before a change can't clear its mark" {
   expect chat.query(Range.span(0, 30)) == View { entries: [(15, "b")], gaps: [] }
 }
 
-fn part(take range: Range<Int>, revision: Int) -> TurnedAway<Int> { TurnedAway { range, revision } }
-
 test "a tie is accepted, and a newer deletion turns its key away" {
   var chat = Chat.new()
-  first = page(10, 20, 7, [(12, "hi"), (15, "lunch?")])
-  expect chat.load(first) == []
-  expect chat.load(first) == []
-  expect chat.load(Page { range: Range.only(15), revision: 8, entries: [] }) == []
-  expect chat.load(first) == [part(Range.only(15), 8)]
+  expect chat.load(first_page()) == []
+  expect chat.load(first_page()) == []
+  expect chat.load(deletion(15, 8)) == []
+  expect chat.load(first_page()) == [part(Range.only(15), 8)]
   expect chat.get(15) == :absent
 }
 

@@ -1,13 +1,7 @@
 // Uses the package as a calendar would, with a key and a value of the caller's own types.
 
 import partmap { Page, PartialMap, Range }
-
-data Slot { starts: Moment, id: Int }
-Slot is Ordered
-
-data Event { title: Text }
-
-fn slot(hours: Int, id: Int = 0) -> Slot { Slot { starts: Moment.epoch() + 1h * hours, id } }
+import ./helpers { Event, Slot, slot }
 
 fn days(first: Int, limit: Int) -> Range<Slot> { Range.span(slot(first * 24), slot(limit * 24)) }
 

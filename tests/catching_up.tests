@@ -1,18 +1,12 @@
 // Catches ranges up to a revision, as an importer would.
 
 import partmap { Page, PartialMap, Range, TurnedAway }
-
-type Chat = PartialMap<Int, Text>
-
-fn page(first: Int, limit: Int, revision: Int, take entries: List<(Int, Text)>) -> Page<Int, Text> {
-  Page { range: Range.span(first, limit), revision, entries }
-}
+import ./helpers { Chat, chat_with_first_page, deletion, first_page, page, part }
 
 // A page of history, and then a deletion and a new message from the feed.
 fn followed_chat() -> Chat {
-  var chat = Chat.new()
-  _ = chat.load(page(10, 20, 7, [(12, "hi"), (15, "lunch?")]))
-  _ = chat.load(Page { range: Range.only(15), revision: 8, entries: [] })
+  var chat = chat_with_first_page()
+  _ = chat.load(deletion(15, 8))
   _ = chat.load(page(20, 21, 9, [(20, "ok")]))
   chat
 }
@@ -36,8 +30,7 @@ test "a range that's caught up saves as one piece" {
 test "the revision that's caught up to counts as a page's does" {
   var chat = followed_chat()
   chat.catch_up(Range.span(10, 21), 9)
-  expect chat.load(page(10, 20, 8, [(12, "old"), (15, "lunch?")]))
-    == [TurnedAway { range: Range.span(10, 20), revision: 9 }]
+  expect chat.load(page(10, 20, 8, [(12, "old"), (15, "lunch?")])) == [part(Range.span(10, 20), 9)]
 
   expect chat.get(12) == :present("hi") and chat.get(15) == :absent
 
@@ -117,8 +110,7 @@ test "catching up doesn't close a gap that holds no key" {
 test "a gap that's caught up is only filled by a page that isn't older" {
   var chat = followed_chat()
   chat.catch_up(Range.span(0, 21), 9)
-  expect chat.load(page(0, 10, 8, [(5, "old")]))
-    == [TurnedAway { range: Range.span(0, 10), revision: 9 }]
+  expect chat.load(page(0, 10, 8, [(5, "old")])) == [part(Range.span(0, 10), 9)]
 
   expect chat.load(page(0, 10, 9, [(5, "new")])) == []
   expect "{chat.save()}" == "snapshot([complete([0, 21) at 9: [(5, new), (12, hi), (20, ok)])])"
@@ -133,13 +125,10 @@ test "catching up to the least or the greatest revision is like any other" {
   expect chat.revision_of(5) == Int.max_value() and chat.revision_of(12) == Int.max_value()
 }
 
-fn first_page() -> Page<Int, Text> { page(10, 20, 7, [(12, "hi"), (15, "lunch?")]) }
-
 // Message 15 was deleted at 8, and then its range was forgotten.
 fn forgetful_chat() -> Chat {
-  var chat = Chat.new()
-  _ = chat.load(first_page())
-  _ = chat.load(Page { range: Range.only(15), revision: 8, entries: [] })
+  var chat = chat_with_first_page()
+  _ = chat.load(deletion(15, 8))
   chat.forget(Range.span(10, 20))
   chat
 }
@@ -154,7 +143,7 @@ test "a change that was forgotten no longer counts as loaded" {
 test "marking what's forgotten keeps a late page from bringing a deleted message back" {
   var chat = forgetful_chat()
   chat.mark_changed(Range.span(10, 20), 8)
-  expect chat.load(first_page()) == [TurnedAway { range: Range.span(10, 20), revision: 8 }]
+  expect chat.load(first_page()) == [part(Range.span(10, 20), 8)]
 
   chat.catch_up(Range.span(10, 20), 9)
   expect chat.get(15) == :unknown and chat.gaps(Range.span(10, 20)) == [Range.span(10, 20)]
@@ -164,11 +153,10 @@ test "marking what's forgotten keeps a late page from bringing a deleted message
 }
 
 test "a change that an early catch-up turned away is lost, until its part is marked stale" {
-  var chat = Chat.new()
-  _ = chat.load(first_page())
+  var chat = chat_with_first_page()
   chat.catch_up(Range.span(10, 20), 9)
   parts = chat.load(Page { range: Range.only(13), revision: 8, entries: [(13, "x")] })
-  expect parts == [TurnedAway { range: Range.only(13), revision: 9 }]
+  expect parts == [part(Range.only(13), 9)]
   expect chat.get(13) == :absent and chat.gaps(Range.span(10, 20)) == []
 
   chat.mark_stale(parts[0].range)
@@ -183,18 +171,15 @@ fn catch_up_complete_ranges(edit chat: Chat, revision: Int) {
 }
 
 test "catching up everything turns away a page that's on its way to a gap" {
-  var chat = Chat.new()
-  _ = chat.load(first_page())
+  var chat = chat_with_first_page()
   chat.catch_up(Range.everything(), 8)
-  expect chat.load(page(0, 10, 7, [(3, "old")]))
-    == [TurnedAway { range: Range.span(0, 10), revision: 8 }]
+  expect chat.load(page(0, 10, 7, [(3, "old")])) == [part(Range.span(0, 10), 8)]
 
   expect chat.get(3) == :unknown
 }
 
 test "catching up only the complete ranges lets that page in" {
-  var chat = Chat.new()
-  _ = chat.load(first_page())
+  var chat = chat_with_first_page()
   catch_up_complete_ranges(edit chat, 8)
   expect chat.load(page(0, 10, 7, [(3, "old")])) == []
   expect chat.get(3) == :present("old")

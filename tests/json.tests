@@ -2,7 +2,7 @@
 
 import json { Json }
 import partmap { Page, PartialMap, Piece, Range, Snapshot }
-import ./snapshots { saved_chat }
+import ./helpers { Chat, Event, Slot, first_page, saved_chat }
 
 // People have files like this one. Later versions have to read it, so never change it.
 const first_form = `{"pieces":[`
@@ -55,15 +55,13 @@ test "a snapshot is written in the form that README.md gives" {
 }
 
 test "a deletion still holds after a restart" {
-  var chat = PartialMap<Int, Text>.new()
+  var chat = Chat.new()
   chat.restore(read(json.encode(saved_chat().save())))
   expect chat.get(12) == :present("hi") and chat.get(15) == :absent
   expect chat.get(25) == :stale("old")
   expect chat.get(35) == :unknown and chat.revision_of(35) == 9
 
-  entries: List<(Int, Text)> = [(12, "hi"), (15, "lunch?")]
-  expect "{chat.load(Page { range: Range.span(10, 20), revision: 7, entries })}"
-    == "[[15, 15] at 8]"
+  expect "{chat.load(first_page())}" == "[[15, 15] at 8]"
   expect chat.get(15) == :absent
 }
 
@@ -91,11 +89,6 @@ test "text keys read back, whatever they hold" {
   key: Text = each("say \"hi\"\n🙂", "", "start", "end", "a\0")
   expect_round_trip(one_piece<Text, Text>(Range.only(key), 1, [(key, "a")]))
 }
-
-data Slot { starts: Moment, id: Int }
-Slot is Ordered
-
-data Event { title: Text }
 
 test "records and tuples read back" {
   slot = Slot { starts: Moment.epoch() + 1us, id: 1 }

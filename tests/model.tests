@@ -2,6 +2,7 @@
 
 import partmap { Lookup, Neighbor, Page, PartialMap, Piece, Range, Snapshot, TurnedAway, View }
 import ../cells { Border, CellRange, World, cell_count, small_numbers }
+import ./helpers { Slot, slot }
 
 // With so few, pages often tie or arrive out of order.
 type Revision = Int where 0 <= it <= 3
@@ -245,11 +246,6 @@ test "it agrees for texts" (steps: List<Step>) {
   world = World<Text> { keys: [none, "", "A", "a", none, "a\0", "aa", "b", "z", "é", "éa"] }
   expect_agreement(world, steps)
 }
-
-data Slot { starts: Moment, id: Int }
-Slot is Ordered
-
-fn slot(hours: Int, id: Int) -> Slot? { Slot { starts: Moment.epoch() + 1h * hours, id } }
 
 test "it agrees for a calendar's records, which may share a time or an id" (steps: List<Step>) {
   world = World<Slot> {

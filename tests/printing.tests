@@ -1,29 +1,21 @@
 // Prints the map's answers, as an importer would.
 
 import partmap { Edge, Page, PartialMap, Range }
-
-fn chat() -> PartialMap<Int, Text> {
-  var map = PartialMap<Int, Text>.new()
-  _ = map.load(Page {
-    range: Range.span(10, 20),
-    revision: 7,
-    entries: [(12, "hi"), (15, "lunch?")],
-  })
-
-  map
-}
+import ./helpers { Chat, Event, chat_with_first_page }
 
 test "a neighbor prints as its case" {
-  expect "{chat().next(:after(12))}" == "entry(15, lunch?)"
-  expect "{chat().next(:after(15))}" == "gap([20, end))"
-  expect "{chat().next(:end)}" == "nothing"
+  chat = chat_with_first_page()
+  expect "{chat.next(:after(12))}" == "entry(15, lunch?)"
+  expect "{chat.next(:after(15))}" == "gap([20, end))"
+  expect "{chat.next(:end)}" == "nothing"
 }
 
 test "a view prints its entries and its gaps" {
-  expect "{chat().query(Range.span(0, 30))}"
+  chat = chat_with_first_page()
+  expect "{chat.query(Range.span(0, 30))}"
     == "view(entries: [(12, hi), (15, lunch?)], gaps: [[0, 10), [20, 30)])"
 
-  expect "{chat().query(Range.span(16, 18))}" == "view(entries: [], gaps: [])"
+  expect "{chat.query(Range.span(16, 18))}" == "view(entries: [], gaps: [])"
 }
 
 test "an edge prints as its case" {
@@ -39,8 +31,6 @@ test "a part that was turned away prints with its revision" {
   expect "{parts}" == "[[a, m) at 7]"
 }
 
-data Event { title: Text }
-
 test "keys and values print in an answer as they do alone" {
   var days = PartialMap<Text, Event>.new()
   entries: List<(Text, Event)> = [("may 1", Event { title: "Fair" })]
@@ -53,7 +43,7 @@ test "keys and values print in an answer as they do alone" {
 }
 
 test "an answer goes in a log line as one field, whatever its texts hold" {
-  var map = PartialMap<Int, Text>.new()
+  var map = Chat.new()
   _ = map.load(Page { range: Range.only(1), revision: 1, entries: [(1, "a\nb")] })
   line: LogLine = "got {map.next(:before(1))} and {map.query(Range.only(1))}"
   expect Str(line) == `got "entry(1, a\x0ab)" and "view(entries: [(1, a\x0ab)], gaps: [])"`

@@ -1,33 +1,7 @@
 // Saves and restores maps, as an importer would.
 
 import partmap { BadSnapshot, Page, PartialMap, Piece, Range, Snapshot }
-
-type Chat = PartialMap<Int, Text>
-
-fn page(first: Int, limit: Int, revision: Int, take entries: List<(Int, Text)>) -> Page<Int, Text> {
-  Page { range: Range.span(first, limit), revision, entries }
-}
-
-fn complete(
-  first: Int,
-  limit: Int,
-  revision: Int,
-  take entries: List<(Int, Text)>,
-) -> Piece<Int, Text> {
-  Piece { range: Range.span(first, limit), revision, is_complete: true, entries }
-}
-
-fn snapshot(take pieces: List<Piece<Int, Text>>) -> Snapshot<Int, Text> { Snapshot { pieces } }
-
-// It has entries, a deletion, a stale entry, and a change where nothing was loaded.
-pub fn saved_chat() -> PartialMap<Int, Text> {
-  var chat = Chat.new()
-  _ = chat.load(page(10, 20, 7, [(12, "hi"), (15, "lunch?")]))
-  _ = chat.load(Page { range: Range.only(15), revision: 8, entries: [] })
-  _ = chat.load(page(20, 30, 7, [(25, "old")]))
-  chat.mark_changed(Range.span(24, 40), 9)
-  chat
-}
+import ./helpers { Chat, chat_with_first_page, complete, first_page, page, saved_chat, snapshot }
 
 test "a snapshot prints a piece for each revision and mark" {
   expect "{saved_chat().save()}"
@@ -90,8 +64,6 @@ test "a snapshot that's restored as marked vouches for nothing" {
   expect chat.gaps(Range.span(10, 40)) == [Range.span(10, 20), Range.span(22, 40)]
 }
 
-fn first_page() -> Page<Int, Text> { page(10, 20, 7, [(12, "hi"), (15, "lunch?")]) }
-
 fn newer_piece() -> Piece<Int, Text> { complete(10, 20, 8, [(12, "hello"), (16, "new")]) }
 
 test "a complete piece that's restored as marked replaces an older page, whichever comes first" {
@@ -107,8 +79,7 @@ test "a complete piece that's restored as marked replaces an older page, whichev
 }
 
 test "a piece that was saved as marked leaves the map's own entries" {
-  var chat = Chat.new()
-  _ = chat.load(first_page())
+  var chat = chat_with_first_page()
   chat.restore(
     snapshot([Piece { ..newer_piece(), is_complete: false }]),
     as_marked: each(false, true),
@@ -202,8 +173,7 @@ test "empty ranges and entries in any order are accepted" {
 }
 
 test "a mark that's made between two snapshots is only kept if the newer is restored first" {
-  var chat = Chat.new()
-  _ = chat.load(first_page())
+  var chat = chat_with_first_page()
   older = chat.save()
   chat.mark_stale(Range.span(10, 20))
   newer = chat.save()
