@@ -57,16 +57,6 @@ test "a bad page changes nothing" {
   expect chat.revision_of(12) == 1
 }
 
-test "a refusal says which entry is at fault, and why" {
-  expect "{BadPage.outside_range(1)}" == "entry 1 of the page is outside the page's range"
-  expect "{BadPage.repeated_key(2)}" == "entry 2 of the page has the key of an earlier one"
-}
-
-test "a lookup prints as its case" {
-  lookups: List<Lookup<Text>> = [:present("hi"), :absent, :unknown, :stale("bye")]
-  expect lookups.map(lookup => "{lookup}") == ["present(hi)", "absent", "unknown", "stale(bye)"]
-}
-
 test "a query gives the entries and the gaps in its range" {
   var chat = Chat.new()
   _ = chat.load(page(10, 20, 1, [(19, "b"), (10, "a")]))

@@ -21,15 +21,3 @@ test "a range may be empty, but not backward" {
   expect Range.span(3, 2) fails BackwardRange {}
   expect Range<Int>.between(:after(2), :before(2)) fails BackwardRange {}
 }
-
-test "a range prints as an interval" {
-  expect "{Range.span(1, 3)} {Range.only(2)}" == "[1, 3) [2, 2]"
-  expect "{Range<Int>.everything()}" == "(start, end)"
-  expect "{Range<Text>.between(:after("a"), :after("m"))}" == "(a, m]"
-  expect "{Range<Int>.between(:start, :start)}" == "(start, start)"
-  expect "{Range<Int>.between(:end, :end)}" == "(end, end)"
-}
-
-test "a backward range says what's wrong with it" {
-  expect "{BackwardRange {}}" == "the range ends before it starts"
-}

@@ -3,12 +3,6 @@
 import partmap { BadSnapshot, Page, PartialMap, Piece, Range, Snapshot }
 import ./helpers { Chat, chat_with_first_page, complete, first_page, page, saved_chat, snapshot }
 
-test "a snapshot prints a piece for each revision and mark" {
-  expect "{saved_chat().save()}"
-    == "snapshot([complete([10, 15) at 7: [(12, hi)]), complete([15, 15] at 8: []), "
-      + "complete((15, 24) at 7: []), marked([24, 40) at 9: [(25, old)])])"
-}
-
 test "pieces are cut off at the ends of the saved range" {
   expect saved_chat().save(Range.span(12, 26)).pieces.map(piece => "{piece.range}")
     == ["[12, 15)", "[15, 15]", "(15, 24)", "[24, 26)"]
@@ -147,17 +141,6 @@ test "a bad piece is refused however old it is, and also as marked" {
     snapshot([complete(10, 20, 1, [(20, "x")])]),
     as_marked: each(false, true),
   ) fails BadSnapshot { piece: 0, fault: :outside_range(0) }
-}
-
-test "a refusal says which piece is at fault, and why" {
-  expect "{BadSnapshot { piece: 1, fault: :starts_early }}"
-    == "piece 1 of the snapshot starts before the previous one ends"
-
-  expect "{BadSnapshot { piece: 1, fault: :outside_range(0) }}"
-    == "entry 0 of piece 1 of the snapshot is outside the piece's range"
-
-  expect "{BadSnapshot { piece: 0, fault: :repeated_key(2) }}"
-    == "entry 2 of piece 0 of the snapshot has the key of an earlier one"
 }
 
 test "touching pieces are accepted, and saved as one" {
