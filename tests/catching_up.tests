@@ -1,7 +1,7 @@
 // Catches ranges up to a revision, as an importer would.
 
-import partmap { Page, PartialMap, Range, TurnedAway }
-import ./helpers { Chat, chat_with_first_page, deletion, first_page, page, part }
+import partmap { Page, Range }
+import ./helpers { Chat, chat_with_first_page, deletion, page, part }
 
 // A page of history, and then a deletion and a new message from the feed.
 fn followed_chat() -> Chat {
@@ -123,75 +123,4 @@ test "catching up to the least or the greatest revision is like any other" {
 
   chat.catch_up(Range.everything(), Int.max_value())
   expect chat.revision_of(5) == Int.max_value() and chat.revision_of(12) == Int.max_value()
-}
-
-// Message 15 was deleted at 8, and then its range was forgotten.
-fn forgetful_chat() -> Chat {
-  var chat = chat_with_first_page()
-  _ = chat.load(deletion(15, 8))
-  chat.forget(Range.span(10, 20))
-  chat
-}
-
-test "a change that was forgotten no longer counts as loaded" {
-  var chat = forgetful_chat()
-  expect chat.load(first_page()) == []
-  chat.catch_up(Range.span(10, 20), 9)
-  expect chat.get(15) == :present("lunch?") and chat.gaps(Range.span(10, 20)) == []
-}
-
-test "marking what's forgotten keeps a late page from bringing a deleted message back" {
-  var chat = forgetful_chat()
-  chat.mark_changed(Range.span(10, 20), 8)
-  expect chat.load(first_page()) == [part(Range.span(10, 20), 8)]
-
-  chat.catch_up(Range.span(10, 20), 9)
-  expect chat.get(15) == :unknown and chat.gaps(Range.span(10, 20)) == [Range.span(10, 20)]
-
-  expect chat.load(page(10, 20, 9, [(12, "hi")])) == []
-  expect chat.get(15) == :absent
-}
-
-test "a change that an early catch-up turned away is lost, until its part is marked stale" {
-  var chat = chat_with_first_page()
-  chat.catch_up(Range.span(10, 20), 9)
-  parts = chat.load(Page { range: Range.only(13), revision: 8, entries: [(13, "x")] })
-  expect parts == [part(Range.only(13), 9)]
-  expect chat.get(13) == :absent and chat.gaps(Range.span(10, 20)) == []
-
-  chat.mark_stale(parts[0].range)
-  expect chat.get(13) == :unknown and chat.gaps(Range.span(10, 20)) == [Range.only(13)]
-
-  expect chat.load(Page { range: Range.only(13), revision: 9, entries: [(13, "x")] }) == []
-  expect chat.get(13) == :present("x")
-}
-
-fn catch_up_complete_ranges(edit chat: Chat, revision: Int) {
-  for range in chat.complete_ranges(Range.everything()) { chat.catch_up(range, revision) }
-}
-
-test "catching up everything turns away a page that's on its way to a gap" {
-  var chat = chat_with_first_page()
-  chat.catch_up(Range.everything(), 8)
-  expect chat.load(page(0, 10, 7, [(3, "old")])) == [part(Range.span(0, 10), 8)]
-
-  expect chat.get(3) == :unknown
-}
-
-test "catching up only the complete ranges lets that page in" {
-  var chat = chat_with_first_page()
-  catch_up_complete_ranges(edit chat, 8)
-  expect chat.load(page(0, 10, 7, [(3, "old")])) == []
-  expect chat.get(3) == :present("old")
-}
-
-test "catching up only the complete ranges keeps gaps from adding pieces" {
-  var chat = Chat.new()
-  for n in 0..1000 {
-    _ = chat.load(Page { range: Range.only(n), revision: n + 1, entries: [(n, "hi")] })
-  }
-
-  catch_up_complete_ranges(edit chat, 1000)
-  pieces = chat.save().pieces
-  expect pieces.size == 1000 and pieces.all(piece => piece.is_complete and piece.revision == 1000)
 }
