@@ -32,3 +32,13 @@ expect_example "### Fetching while you follow a feed" \
 
 expect_example "## Saving and restoring" "unknown unknown"
 expect_example "## Saving and restoring" "present(hi) absent"
+
+# A damaged file stops that program with an error, and isn't overwritten.
+head -c 40 chat.json > damaged.json
+cp damaged.json chat.json
+status=0
+stet run src/main.stet > printed 2> logged || status=$?
+grep -q "ends too soon" logged
+test "$status" -eq 1
+test ! -s printed
+cmp damaged.json chat.json

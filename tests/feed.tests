@@ -32,6 +32,33 @@ test "marking what's forgotten keeps a late page from bringing a deleted message
   expect chat.get(15) == :absent
 }
 
+test "a caller who joins a feed partway marks everything, which keeps older pages out" {
+  var chat = Chat.new()
+  chat.mark_changed(Range.everything(), 8)
+  expect chat.load(first_page()) == [part(Range.span(10, 20), 8)]
+  expect chat.get(15) == :unknown
+
+  _ = chat.load(page(10, 20, 8, [(12, "hi")]))
+  expect chat.get(15) == :absent
+  expect "{chat.save()}"
+    == "snapshot([marked((start, 10) at 8: []), complete([10, 20) at 8: [(12, hi)]), "
+      + "marked([20, end) at 8: [])])"
+}
+
+test "a caller who saved only a part marks the rest after a restart, which keeps older pages out" {
+  var chat = chat_with_first_page(), restarted = Chat.new()
+  _ = chat.load(page(20, 30, 7, [(25, "x")]))
+  _ = chat.load(deletion(25, 8))
+  restarted.restore(chat.save(Range.span(10, 20)))
+  restarted.mark_changed(Range.between(:start, :before(10)), 8)
+  restarted.mark_changed(Range.between(:before(20), :end), 8)
+
+  late = page(10, 30, 7, [(12, "hi"), (15, "lunch?"), (25, "x")])
+  expect restarted.load(late) == [part(Range.span(20, 30), 8)]
+  expect restarted.get(25) == :unknown
+  expect restarted.get(12) == :present("hi") and restarted.revision_of(12) == 7
+}
+
 test "a change that an early catch-up turned away is lost, until its part is marked stale" {
   var chat = chat_with_first_page()
   chat.catch_up(Range.span(10, 20), 9)

@@ -2,7 +2,7 @@
 
 import json { Json }
 import partmap { Page, PartialMap, Piece, Range, Snapshot }
-import ./helpers { Chat, Event, Slot, first_page, saved_chat }
+import ./helpers { Chat, Event, Slot, complete, first_page, saved_chat, snapshot }
 
 // People have files like this one. Later versions have to read it, so never change it.
 const first_form = `{"pieces":[`
@@ -32,9 +32,9 @@ fn one_piece<K: Ordered + Copy + Owned, V: Owned>(
 }
 
 fn expect_round_trip<K: Ordered + Copy + Owned + Json, V: Owned + Equal + Json>(
-  snapshot: Snapshot<K, V>,
+  saved: Snapshot<K, V>,
 ) {
-  expect json.decode_saved<Snapshot<K, V>>(json.encode(snapshot)) == snapshot
+  expect json.decode_saved<Snapshot<K, V>>(json.encode(saved)) == saved
 }
 
 // Whichever reader the caller chooses.
@@ -102,6 +102,41 @@ test "a map whose values have no JSON can still be saved and restored" {
   _ = waits.load(Page { range: Range.only(1), revision: 1, entries: [(1, 5s)] })
   restored.restore(waits.save())
   expect restored.get(1) == :present(5s)
+}
+
+test "a known limit: a value that's too deep to read back by itself makes its snapshot unreadable" {
+  depth = each(100, 101)
+  var tree = json.Tree.null
+  for _ in 0..depth { tree = :list([tree]) }
+
+  saved = one_piece<Int, json.Tree>(Range.only(1), 1, [(1, tree)])
+  if depth <= 100 {
+    expect json.decode_saved<json.Tree>(json.encode(tree)) == tree
+    expect json.decode_saved<Snapshot<Int, json.Tree>>(json.encode(saved)) == saved
+  } else {
+    expect json.decode_saved<json.Tree>(json.encode(tree)) fails json.Error { .. }
+    expect json.decode_saved<Snapshot<Int, json.Tree>>(json.encode(saved)) fails json.Error { .. }
+  }
+}
+
+// Reads back a snapshot whose second piece is bad, and says why it can't be restored.
+fn refusal_of(take second: Piece<Int, Text>) -> Text {
+  var chat = Chat.new()
+  saved = read(json.encode(snapshot([complete(0, 10, 1, [(3, "a")]), second])))
+  chat.restore(saved) catch bad {
+    expect "{chat.save()}" == "snapshot([])"
+    return "{bad}"
+  }
+
+  "it wasn't refused"
+}
+
+test "a piece with several faults reads back, and restoring names its first" {
+  expect refusal_of(complete(9, 20, 1, [(25, "x")]))
+    == "piece 1 of the snapshot starts before the previous one ends"
+
+  expect refusal_of(complete(10, 20, 1, [(12, "x"), (12, "y"), (25, "z")]))
+    == "entry 1 of piece 1 of the snapshot has the key of an earlier one"
 }
 
 test "text that's cut short fails to read" {

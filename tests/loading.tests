@@ -1,7 +1,9 @@
 // Loads pages, as an importer would.
 
 import partmap { Page, Range }
-import ./helpers { Chat, deletion, first_page, page, part }
+import ./helpers {
+  Chat, chat_with_first_page, complete, deletion, first_page, page, part, snapshot,
+}
 
 test "a page that isn't older replaces and deletes entries" {
   var chat = Chat.new()
@@ -48,6 +50,35 @@ test "a tie is accepted, and a newer deletion turns its key away" {
   expect chat.load(deletion(15, 8)) == []
   expect chat.load(first_page()) == [part(Range.only(15), 8)]
   expect chat.get(15) == :absent
+}
+
+test "only a page wins a tie" {
+  var chat = chat_with_first_page()
+  chat.mark_stale(Range.span(14, 20))
+  before = "snapshot([complete([10, 14) at 7: [(12, hi)]), marked([14, 20) at 7: [(15, lunch?)])])"
+
+  chat.mark_changed(Range.span(10, 20), 7)
+  expect "{chat.save()}" == before
+
+  chat.catch_up(Range.span(10, 20), 7)
+  expect "{chat.save()}" == before
+
+  for as_marked in [false, true] {
+    chat.restore(snapshot([complete(10, 20, 7, [(13, "x")])]), as_marked)
+    expect "{chat.save()}" == before
+  }
+
+  _ = chat.load(page(10, 20, 7, [(13, "x")]))
+  expect "{chat.save()}" == "snapshot([complete([10, 20) at 7: [(13, x)])])"
+}
+
+test "a known limit: a page that ties can undo a deletion" {
+  var chat = chat_with_first_page()
+  _ = chat.load(deletion(15, 7))
+  expect chat.get(15) == :absent
+
+  expect chat.load(first_page()) == []
+  expect chat.get(15) == :present("lunch?")
 }
 
 test "a page from before a change is told which revision to wait for" {

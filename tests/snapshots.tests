@@ -169,3 +169,14 @@ test "a mark that's made between two snapshots is only kept if the newer is rest
   for saved in [older, newer] { oldest_first.restore(saved) }
   expect oldest_first.get(12) == :present("hi")
 }
+
+test "a known limit: an older snapshot brings a forgotten range back" {
+  var chat = chat_with_first_page(), restored = Chat.new()
+  older = chat.save()
+  chat.forget(Range.span(14, 20))
+  restored.restore(chat.save())
+  expect restored.get(15) == :unknown and restored.revision_of(15) is none
+
+  restored.restore(older)
+  expect "{restored.save()}" == "snapshot([complete([10, 20) at 7: [(12, hi), (15, lunch?)])])"
+}
