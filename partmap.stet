@@ -5,7 +5,7 @@
 // proofs for its own key type. Each call claims that it doesn't panic instead.
 pub module
 
-part snapshots
+part snapshots, vocabulary, proofs/partmap
 
 import json { Json }
 import sorted { SortedMap }
@@ -567,143 +567,5 @@ fn check_entries<K: Key + Ordered + Copy + Owned, V>(range: Range<K>, entries: [
     if not range.has(key) { fail :outside_range(index) }
     if seen.has(key) { fail :repeated_key(index) }
     seen.add(key)
-  }
-}
-
-// The claims above are written in terms of these definitions, which are never compiled.
-
-pub spec fn is_well_formed<K: Ordered + Copy, V>(page: Page<K, V>) -> Bool {
-  are_well_placed(page.range, page.entries)
-}
-
-// Whether each entry is in the range, and has a key of its own.
-pub spec fn are_well_placed<K: Ordered + Copy, V>(range: Range<K>, entries: [(K, V)]) -> Bool {
-  every i, entry in entries {
-    range.has(entry.0) and every j in 0..i { entries[j].0 != entry.0 }
-  }
-}
-
-// Whether an entry has the fault that it's blamed for, and no earlier one has any.
-pub spec fn is_first_fault<K: Ordered + Copy, V>(
-  range: Range<K>,
-  entries: [(K, V)],
-  fault: BadPage,
-) -> Bool {
-  at = match fault {
-    :outside_range(index) | :repeated_key(index) => index
-  }
-
-  (key, _) = entries.get(at) else return false
-  is_at_fault = match fault {
-    :outside_range(_) => not range.has(key)
-    :repeated_key(_) => any j in 0..at { entries[j].0 == key }
-  }
-
-  is_at_fault and every i in 0..at {
-    range.has(entries[i].0) and every j in 0..i { entries[j].0 != entries[i].0 }
-  }
-}
-
-pub spec fn Page.has_entry(self, key: K) -> Bool {
-  any entry in @entries { entry.0 == key }
-}
-
-// Whether a page covers a key, and isn't older than what's remembered of it.
-pub spec fn PartialMap.accepts(self, page: Page<K, V>, key: K) -> Bool {
-  page.range.has(key) and (@revision_of(key) else page.revision) <= page.revision
-}
-
-// What the map knows of a place, which needn't be a key (see `Range.has_above`).
-pub spec data Status { is_complete: Bool = false, revision: Int? = none }
-
-// There's no place above `:end`, so nothing is known there.
-pub spec fn PartialMap.status_above(self, edge: Edge<K>) -> Status {
-  if edge is :end { return Status {} }
-  Status { is_complete: @complete.value_above(edge), revision: @revisions.value_above(edge) }
-}
-
-pub spec fn PartialMap.accepts_above(self, page: Page<K, V>, edge: Edge<K>) -> Bool {
-  page.range.has_above(edge) and (@status_above(edge).revision else page.revision) <= page.revision
-}
-
-// Whether a part's revision is the one that's remembered all through it.
-pub spec fn PartialMap.remembers(self, part: TurnedAway<K>) -> Bool {
-  every edge: Edge<K> {
-    if part.range.has_above(edge) { @status_above(edge).revision == part.revision }
-  }
-}
-
-// Whether these parts are in ascending order, with none empty, and touch only if their revisions
-// differ.
-pub spec fn are_in_order<K: Ordered + Copy>(parts: [TurnedAway<K>]) -> Bool {
-  every j, later in parts {
-    not later.range.is_empty() and every i in 0..j {
-      parts[i].range.high.is_below(later.range.low)
-        or (parts[i].range.high == later.range.low and parts[i].revision != later.revision)
-    }
-  }
-}
-
-pub spec fn PartialMap.agrees_with(self, other: PartialMap<K, V>, key: K) -> Bool {
-  identical(@get(key), other.get(key)) and @revision_of(key) == other.revision_of(key)
-}
-
-// Whether a key has kept any value that it had, but is no longer vouched for.
-pub spec fn is_marked<V>(before: Lookup<V>, after: Lookup<V>) -> Bool {
-  match before {
-    :present(value) | :stale(value) => after is :stale(kept) and identical(kept, value)
-    :absent | :unknown => after is :unknown
-  }
-}
-
-pub spec fn Lookup.is_known(self) -> Bool { self is :present(_) | :absent }
-
-pub spec fn Lookup.held(self) -> V? {
-  match self {
-    :present(value) | :stale(value) => some(value)
-    :absent | :unknown => none
-  }
-}
-
-pub spec fn PartialMap.is_absent_between(self, low: Edge<K>, high: Edge<K>) -> Bool {
-  every key: K {
-    if low.is_below_key(key) and not high.is_below_key(key) { @get(key) is :absent }
-  }
-}
-
-pub spec fn PartialMap.is_complete_between(self, low: Edge<K>, high: Edge<K>) -> Bool {
-  every edge: Edge<K> {
-    if not edge.is_below(low) and edge.is_below(high) { @status_above(edge).is_complete }
-  }
-}
-
-pub spec fn PartialMap.is_gap_between(self, low: Edge<K>, high: Edge<K>) -> Bool {
-  every edge: Edge<K> {
-    if not edge.is_below(low) and edge.is_below(high) { not @status_above(edge).is_complete }
-  }
-}
-
-// Whether an entry really is present, or a gap really is one.
-pub spec fn PartialMap.confirms(self, neighbor: Neighbor<K, V>) -> Bool {
-  match neighbor {
-    :entry(key, value) => @get(key) is :present(found) and identical(found, value)
-    :gap(gap) => not gap.is_empty() and @is_gap_between(gap.low, gap.high) and every key: K {
-      if gap.has(key) { not @get(key).is_known() }
-    }
-    :nothing => true
-  }
-}
-
-// No gap reaches down past an edge that has a complete run below it.
-proof fn gap_stops_at<K: Key + Ordered + Copy + Owned, V: Copy + Owned>(
-  map: PartialMap<K, V>,
-  edge: Edge<K>,
-) {
-  claim every low: Edge<K> {
-    if low.is_below(edge) and map.complete.run_below(edge).value {
-      any inside: Edge<K> {
-        not inside.is_below(low) and inside.is_below(edge) and map.status_above(inside).is_complete
-      }
-    }
   }
 }

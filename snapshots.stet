@@ -250,111 +250,3 @@ fn check_pieces<K: Key + Ordered + Copy + Owned, V>(pieces: [Piece<K, V>]) fails
     }
   }
 }
-
-// The claims above are written in terms of these definitions, which are never compiled.
-
-pub spec fn Piece.has_entry(self, key: K) -> Bool {
-  any entry in @entries { entry.0 == key }
-}
-
-// Whether a piece has the map's state all through its range, and just its entries there, in order.
-pub spec fn PartialMap.is_copied_in(self, piece: Piece<K, V>) -> Bool {
-  (every edge: Edge<K> {
-    if piece.range.has_above(edge) {
-      @status_above(edge) == Status { is_complete: piece.is_complete, revision: piece.revision }
-    }
-  })
-    and (every (key, value) in piece.entries {
-      piece.range.has(key) and identical(@get(key).held(), some(value))
-    })
-    and (every key: K {
-      if piece.range.has(key) and @get(key).held() is not none { piece.has_entry(key) }
-    })
-    and every j in 0..piece.entries.size {
-      every i in 0..j { piece.entries[i].0 < piece.entries[j].0 }
-    }
-}
-
-// Whether these pieces are in ascending order, with none empty, and touch only if their revisions
-// or their marks differ.
-pub spec fn are_joined<K: Ordered + Copy, V>(pieces: [Piece<K, V>]) -> Bool {
-  every j, later in pieces {
-    not later.range.is_empty() and every i in 0..j {
-      pieces[i].range.high.is_below(later.range.low)
-        or (pieces[i].range.high == later.range.low
-          and (pieces[i].revision != later.revision or pieces[i].is_complete != later.is_complete))
-    }
-  }
-}
-
-pub spec fn are_restorable<K: Ordered + Copy, V>(pieces: [Piece<K, V>]) -> Bool {
-  every at in 0..pieces.size { is_restorable(pieces, at) }
-}
-
-// Whether a piece has no bad entry, and no earlier piece ends after it starts.
-pub spec fn is_restorable<K: Ordered + Copy, V>(pieces: [Piece<K, V>], at: Int) -> Bool {
-  piece = pieces.get(at) else return false
-  are_well_placed(piece.range, piece.entries)
-    and every i in 0..at { not piece.range.low.is_below(pieces[i].range.high) }
-}
-
-// Whether a piece has the fault that it's blamed for, and no earlier one has any.
-pub spec fn is_first_bad_piece<K: Ordered + Copy, V>(
-  pieces: [Piece<K, V>],
-  bad: BadSnapshot,
-) -> Bool {
-  piece = pieces.get(bad.piece) else return false
-  is_at_fault = match bad.fault {
-    :starts_early => bad.piece > 0 and piece.range.low.is_below(pieces[bad.piece - 1].range.high)
-    :outside_range(index) => is_first_fault(piece.range, piece.entries, :outside_range(index))
-    :repeated_key(index) => is_first_fault(piece.range, piece.entries, :repeated_key(index))
-  }
-
-  is_at_fault and every at in 0..bad.piece { is_restorable(pieces, at) }
-}
-
-// Whether each place in a piece is as restoring should leave it.
-pub spec fn PartialMap.has_settled(
-  self,
-  before: PartialMap<K, V>,
-  piece: Piece<K, V>,
-  as_marked: Bool,
-) -> Bool {
-  (every key: K {
-    if piece.range.has(key) { @has_settled_key(before, piece, as_marked, key) }
-  })
-    and every edge: Edge<K> {
-      if piece.range.has_above(edge) {
-        was = before.status_above(edge)
-        @status_above(edge)
-          == if was.revision is some(known) and known >= piece.revision {
-            was
-          } else {
-            Status { is_complete: piece.is_complete and not as_marked, revision: piece.revision }
-          }
-      }
-    }
-}
-
-pub spec fn PartialMap.has_settled_key(
-  self,
-  before: PartialMap<K, V>,
-  piece: Piece<K, V>,
-  as_marked: Bool,
-  key: K,
-) -> Bool {
-  match before.revision_of(key) {
-    some(known) if known >= piece.revision => @agrees_with(before, key)
-    some(_) if not piece.is_complete =>
-      @revision_of(key) == piece.revision and is_marked(before.get(key), @get(key))
-    else => @revision_of(key) == piece.revision
-      and @get(key).is_known() == (piece.is_complete and not as_marked)
-      and piece.gives(key, @get(key).held())
-  }
-}
-
-// Whether this is the piece's value for a key, or is none if the piece has no entry for it.
-pub spec fn Piece.gives(self, key: K, held: V?) -> Bool {
-  value = held else return not @has_entry(key)
-  any entry in @entries { entry.0 == key and identical(entry.1, value) }
-}
