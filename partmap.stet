@@ -157,9 +157,7 @@ pub fn PartialMap.query(self, range: Range<K>) -> View<K, V> {
   }
 
   claim every key: K {
-    if range.has(key) and @get(key).held() is not none {
-      any entry in result.entries { entry.0 == key }
-    }
+    if range.has(key) and @get(key).held() is not none { has_entry(result.entries, key) }
   }
 
   claim every j in 0..result.entries.size {
@@ -286,7 +284,8 @@ pub fn PartialMap.load(edit self, take page: Page<K, V>) -> List<TurnedAway<K>> 
   claim if succeeds {
     every key: K {
       if (old self).accepts(given, key) {
-        @revision_of(key) == given.revision and (given.has_entry(key) or @get(key) is :absent)
+        @revision_of(key) == given.revision
+          and (has_entry(given.entries, key) or @get(key) is :absent)
       }
     }
   }
@@ -391,7 +390,7 @@ pub fn PartialMap.load(edit self, take page: Page<K, V>) -> List<TurnedAway<K>> 
     }
 
     invariant every other: K {
-      if not ((old self).accepts(given, other) and given.has_entry(other)) {
+      if not ((old self).accepts(given, other) and has_entry(given.entries, other)) {
         identical(@entries.value_of(other), cleared.value_of(other))
       }
     }
@@ -454,7 +453,7 @@ pub fn PartialMap.mark_changed(edit self, range: Range<K>, revision: Int) {
   claim never panics except [out_of_room]
   claim terminates
   claim every key: K {
-    if range.has(key) and not ((old self).revision_of(key) is some(known) and known >= revision) {
+    if range.has(key) and not is_at_least((old self).revision_of(key), revision) {
       is_marked((old self).get(key), @get(key)) and @revision_of(key) == revision
     } else {
       @agrees_with(old self, key)
@@ -464,7 +463,7 @@ pub fn PartialMap.mark_changed(edit self, range: Range<K>, revision: Int) {
   claim every edge: Edge<K> {
     before = (old self).status_above(edge)
     @status_above(edge)
-      == if range.has_above(edge) and not (before.revision is some(known) and known >= revision) {
+      == if range.has_above(edge) and not is_at_least(before.revision, revision) {
         Status { is_complete: false, revision }
       } else {
         before
@@ -522,8 +521,7 @@ fn advance<K: Key + Ordered + Copy + Owned>(
   is_complete: Bool,
 ) {
   claim every edge: Edge<K> {
-    if range.has_above(edge)
-        and not ((old revisions).value_above(edge) is some(known) and known >= revision) {
+    if range.has_above(edge) and not is_at_least((old revisions).value_above(edge), revision) {
       revisions.value_above(edge) == revision and complete.value_above(edge) == is_complete
     } else {
       edge is :end
@@ -535,7 +533,7 @@ fn advance<K: Key + Ordered + Copy + Owned>(
   runs = revisions.runs(range)
   for index, run in runs {
     invariant every edge: Edge<K> {
-      if not ((old revisions).value_above(edge) is some(known) and known >= revision)
+      if not is_at_least((old revisions).value_above(edge), revision)
           and any done in runs[..index] { done.range.has_above(edge) } {
         revisions.value_above(edge) == revision and complete.value_above(edge) == is_complete
       } else {

@@ -3,8 +3,8 @@
 
 import json
 import ./partmap {
-  Edge, Page, PartialMap, Piece, Range, Snapshot, Status, TurnedAway, are_restorable,
-  is_well_formed,
+  Edge, Page, PartialMap, Piece, Range, Snapshot, Status, TurnedAway, are_restorable, has_entry,
+  is_at_least, is_well_formed, value_in,
 }
 import ./slices { out_of_room }
 
@@ -154,7 +154,7 @@ spec fn was_left_out<K: Ordered + Copy, V>(changes: [Change<K, V>], key: K) -> B
   newest = newest_revision(before, key)
   match last {
     :load(page) => if speaks_for(page, key) and (newest else page.revision) <= page.revision {
-      not page.has_entry(key)
+      not has_entry(page.entries, key)
     } else {
       earlier
     }
@@ -163,7 +163,7 @@ spec fn was_left_out<K: Ordered + Copy, V>(changes: [Change<K, V>], key: K) -> B
       earlier and not (range.has(key) and (newest else revision) < revision)
     :catch_up(_, _) => earlier
     :restore(snapshot, as_marked) => if piece_for(snapshot, key) is some(piece)
-        and is_news(piece, newest) {
+        and not is_at_least(newest, piece.revision) {
       leaves_out(piece, as_marked, key)
     } else {
       earlier
@@ -205,13 +205,9 @@ spec fn piece_for<K: Ordered + Copy, V>(snapshot: Snapshot<K, V>, key: K) -> rea
   snapshot.pieces.first_where(piece => piece.range.has(key))
 }
 
-spec fn is_news<K: Ordered + Copy, V>(piece: Piece<K, V>, newest: Int?) -> Bool {
-  not (newest is some(known) and known >= piece.revision)
-}
-
 // Whether a piece that covers a key vouches that it has no entry.
 spec fn leaves_out<K: Ordered + Copy, V>(piece: Piece<K, V>, as_marked: Bool, key: K) -> Bool {
-  piece.is_complete and not as_marked and not piece.has_entry(key)
+  piece.is_complete and not as_marked and not has_entry(piece.entries, key)
 }
 
 // The harm in calling a key absent is that the user never fetches an entry that exists. So some
@@ -230,7 +226,7 @@ fn absence_is_never_in_doubt<K: Key + Ordered + Copy + Owned, V: Copy + Owned>(
   claim every at in 0..changes.size {
     if revision_given(changes[at], key) is some(revision)
         and every later in at..changes.size { not forgets(changes[later], key) } {
-      result.revision_of(key) is some(known) and known >= revision
+      is_at_least(result.revision_of(key), revision)
     }
   }
 
@@ -246,14 +242,15 @@ fn absence_is_never_in_doubt<K: Key + Ordered + Copy + Owned, V: Copy + Owned>(
     invariant every at in 0..index {
       if revision_given(changes[at], key) is some(revision)
           and every later in at..index { not forgets(changes[later], key) } {
-        map.revision_of(key) is some(known) and known >= revision
+        is_at_least(map.revision_of(key), revision)
       }
     }
 
     spec witness = match change {
       :load(page) if is_well_formed(page) and map.accepts(page, key) => index
       :restore(snapshot, _)
-        if piece_for(snapshot, key) is some(piece) and is_news(piece, map.revision_of(key)) => index
+        if piece_for(snapshot, key) is some(piece)
+          and not is_at_least(map.revision_of(key), piece.revision) => index
       else => witness
     }
 
@@ -268,7 +265,7 @@ fn absence_is_never_in_doubt<K: Key + Ordered + Copy + Owned, V: Copy + Owned>(
 spec fn is_witness<K: Ordered + Copy, V>(changes: [Change<K, V>], at: Int, key: K) -> Bool {
   change = changes.get(at) else return false
   is_left_out = match change {
-    :load(page) => speaks_for(page, key) and not page.has_entry(key)
+    :load(page) => speaks_for(page, key) and not has_entry(page.entries, key)
     :restore(snapshot, as_marked) =>
       piece_for(snapshot, key) is some(piece) and leaves_out(piece, as_marked, key)
     else => false
@@ -296,7 +293,8 @@ spec fn stands_at<K: Ordered + Copy, V>(changes: [Change<K, V>], at: Int, key: K
 // Whether a change suggests that a key may exist, though it didn't at this revision.
 spec fn puts_in_doubt<K: Ordered + Copy, V>(change: Change<K, V>, revision: Int, key: K) -> Bool {
   match change {
-    :load(page) => is_well_formed(page) and page.has_entry(key) and page.revision >= revision
+    :load(page) =>
+      is_well_formed(page) and has_entry(page.entries, key) and page.revision >= revision
     :forget(range) | :mark_stale(range) => range.has(key)
     :mark_changed(range, changed_at) => range.has(key) and changed_at > revision
     :catch_up(_, _) => false
@@ -321,27 +319,18 @@ fn older_pages_do_no_harm<K: Key + Ordered + Copy + Owned, V: Copy + Owned>(
   claim if succeeds
       and is_accepted
       and later.all(change => is_outranked(change, page.revision, key)) {
-    keeps_to(map, page, key)
+    map.keeps_to(page.entries, key)
   }
 
   _ = map.load(page)
   for index, change in later {
     invariant if is_accepted
         and later[..index].all(done => is_outranked(done, page.revision, key)) {
-      keeps_to(map, page, key) and map.revision_of(key) is some(known) and known >= page.revision
+      map.keeps_to(page.entries, key) and is_at_least(map.revision_of(key), page.revision)
     }
 
     apply(edit map, change)
   }
-}
-
-spec fn keeps_to<K: Key + Ordered + Copy + Owned, V: Copy + Owned>(
-  map: PartialMap<K, V>,
-  page: Page<K, V>,
-  key: K,
-) -> Bool {
-  value = map.get(key).held() else return not page.has_entry(key)
-  any entry in page.entries { entry.0 == key and identical(entry.1, value) }
 }
 
 spec fn is_outranked<K: Ordered + Copy, V>(change: Change<K, V>, revision: Int, key: K) -> Bool {
@@ -365,7 +354,7 @@ fn no_page_is_lost_in_silence<K: Key + Ordered + Copy + Owned, V: Copy + Owned>(
 ) -> List<TurnedAway<K>> {
   claim succeeds == is_well_formed(page)
   claim if succeeds and page.range.has(key) and not is_named(result, :before(key)) {
-    map.get(key).is_known() and keeps_to(map, page, key)
+    map.get(key).is_known() and map.keeps_to(page.entries, key)
   }
 
   claim if succeeds and any gap in map.gaps(page.range) { gap.has_above(edge) } {
@@ -451,7 +440,7 @@ fn restoring_newest_first_loses_nothing<K: Key + Ordered + Copy + Owned, V: Copy
   for index, change in changes {
     invariant if (old map).revision_of(key) is some(was)
         and not changes[..index].any(done => forgets(done, key)) {
-      map.revision_of(key) is some(known) and known >= was
+      is_at_least(map.revision_of(key), was)
     }
 
     apply(edit map, change)
@@ -536,7 +525,7 @@ fn catching_up_hides_nothing<K: Key + Ordered + Copy + Owned, V: Copy + Owned>(
 
   claim identical(map.get(key).held(), (old map).get(key).held()) and map.size() == (old map).size()
   claim if (old map).status_above(edge).revision is some(was) {
-    map.status_above(edge).revision is some(known) and known >= was
+    is_at_least(map.status_above(edge).revision, was)
   }
 
   claim if not range.has(key) { map.agrees_with(old map, key) }
@@ -639,9 +628,7 @@ fn a_follower_agrees_with_the_source<K: Key + Ordered + Copy + Owned, V: Copy + 
     invariant if is_truthful { source.confirms(map, key) }
     invariant if is_truthful {
       every at in 0..loaded {
-        if feed[at].range.has(key) {
-          map.revision_of(key) is some(known) and known >= feed[at].revision
-        }
+        if feed[at].range.has(key) { is_at_least(map.revision_of(key), feed[at].revision) }
       }
     }
 
@@ -679,26 +666,22 @@ fn apply_truth<K: Key + Ordered + Copy + Owned, V: Copy + Owned>(
     source.confirms(map, key)
   }
 
-  claim if (old map).revision_of(key) is some(was) {
-    map.revision_of(key) is some(known) and known >= was
-  }
+  claim if (old map).revision_of(key) is some(was) { is_at_least(map.revision_of(key), was) }
 
-  claim if revision_given(change, key) is some(given) {
-    map.revision_of(key) is some(known) and known >= given
-  }
+  claim if revision_given(change, key) is some(given) { is_at_least(map.revision_of(key), given) }
 
   apply(edit map, change)
 
   // These two steps say which entry the key now has, which saves a long search.
   prove if change is :load(page) and is_well_formed(page) and (old map).accepts(page, key) {
-    identical(map.get(key).held(), value_in(page.entries, key))
+    map.keeps_to(page.entries, key)
   }
 
   prove if change is :restore(snapshot, _)
       and piece_for(snapshot, key) is some(piece)
       and piece.is_complete
-      and is_news(piece, (old map).revision_of(key)) {
-    identical(map.get(key).held(), value_in(piece.entries, key))
+      and not is_at_least((old map).revision_of(key), piece.revision) {
+    map.keeps_to(piece.entries, key)
   }
 }
 
@@ -734,11 +717,6 @@ spec fn Source.is_in_order(self, key: K) -> Bool {
 spec fn Source.value_at(self, revision: Int, key: K) -> V? {
   last = @feed.last_where(change => change.range.has(key) and change.revision <= revision)
   if last is some(change) { value_in(change.entries, key) } else { value_in(@original, key) }
-}
-
-spec fn value_in<K: Ordered + Copy, V>(entries: [(K, V)], key: K) -> V? {
-  at = entries.find_where(entry => entry.0 == key) else return none
-  some(entries[at].1)
 }
 
 // Whether any page or complete piece that a call has for a key is true at its own revision.

@@ -209,7 +209,7 @@ fn PartialMap.restore_piece(edit self, take piece: Piece<K, V>, as_marked: Bool)
 
     invariant every other: K {
       if not (replaces_entries(@revisions.get(other), revision, is_complete)
-          and given.has_entry(other)) {
+          and has_entry(given.entries, other)) {
         identical(@entries.value_of(other), cleared.value_of(other))
       }
     }

@@ -13,6 +13,11 @@ pub spec fn Lookup.held(self) -> V? {
   }
 }
 
+// Whether the map holds just what these entries give a key, though that may be stale.
+pub spec fn PartialMap.keeps_to(self, entries: [(K, V)], key: K) -> Bool {
+  identical(@get(key).held(), value_in(entries, key))
+}
+
 // Whether a key has kept any value that it had, but is no longer vouched for.
 pub spec fn is_marked<V>(before: Lookup<V>, after: Lookup<V>) -> Bool {
   match before {
@@ -32,6 +37,11 @@ pub spec data Status { is_complete: Bool = false, revision: Int? = none }
 pub spec fn PartialMap.status_above(self, edge: Edge<K>) -> Status {
   if edge is :end { return Status {} }
   Status { is_complete: @complete.value_above(edge), revision: @revisions.value_above(edge) }
+}
+
+// Whether what's remembered is this revision or a newer one.
+pub spec fn is_at_least(remembered: Int?, revision: Int) -> Bool {
+  remembered is some(known) and known >= revision
 }
 
 // What lies between two edges.
@@ -67,8 +77,14 @@ pub spec fn PartialMap.confirms(self, neighbor: Neighbor<K, V>) -> Bool {
 
 // Pages and their entries.
 
-pub spec fn Page.has_entry(self, key: K) -> Bool {
-  any entry in @entries { entry.0 == key }
+pub spec fn has_entry<K: Ordered + Copy, V>(entries: [(K, V)], key: K) -> Bool {
+  any entry in entries { entry.0 == key }
+}
+
+// The value that some entries give a key, or none if they leave it out.
+pub spec fn value_in<K: Ordered + Copy, V>(entries: [(K, V)], key: K) -> V? {
+  at = entries.find_where(entry => entry.0 == key) else return none
+  some(entries[at].1)
 }
 
 pub spec fn is_well_formed<K: Ordered + Copy, V>(page: Page<K, V>) -> Bool {
@@ -132,10 +148,6 @@ pub spec fn are_in_order<K: Ordered + Copy>(parts: [TurnedAway<K>]) -> Bool {
 
 // Saving and restoring.
 
-pub spec fn Piece.has_entry(self, key: K) -> Bool {
-  any entry in @entries { entry.0 == key }
-}
-
 // Whether a piece has the map's state all through its range, and just its entries there, in order.
 pub spec fn PartialMap.is_copied_in(self, piece: Piece<K, V>) -> Bool {
   (every edge: Edge<K> {
@@ -147,7 +159,7 @@ pub spec fn PartialMap.is_copied_in(self, piece: Piece<K, V>) -> Bool {
       piece.range.has(key) and identical(@get(key).held(), some(value))
     })
     and (every key: K {
-      if piece.range.has(key) and @get(key).held() is not none { piece.has_entry(key) }
+      if piece.range.has(key) and @get(key).held() is not none { has_entry(piece.entries, key) }
     })
     and every j in 0..piece.entries.size {
       every i in 0..j { piece.entries[i].0 < piece.entries[j].0 }
@@ -206,7 +218,7 @@ pub spec fn PartialMap.has_settled(
       if piece.range.has_above(edge) {
         was = before.status_above(edge)
         @status_above(edge)
-          == if was.revision is some(known) and known >= piece.revision {
+          == if is_at_least(was.revision, piece.revision) {
             was
           } else {
             Status { is_complete: piece.is_complete and not as_marked, revision: piece.revision }
@@ -223,17 +235,11 @@ pub spec fn PartialMap.has_settled_key(
   key: K,
 ) -> Bool {
   match before.revision_of(key) {
-    some(known) if known >= piece.revision => @agrees_with(before, key)
+    remembered if is_at_least(remembered, piece.revision) => @agrees_with(before, key)
     some(_) if not piece.is_complete =>
       @revision_of(key) == piece.revision and is_marked(before.get(key), @get(key))
     else => @revision_of(key) == piece.revision
       and @get(key).is_known() == (piece.is_complete and not as_marked)
-      and piece.gives(key, @get(key).held())
+      and @keeps_to(piece.entries, key)
   }
-}
-
-// Whether this is the piece's value for a key, or is none if the piece has no entry for it.
-pub spec fn Piece.gives(self, key: K, held: V?) -> Bool {
-  value = held else return not @has_entry(key)
-  any entry in @entries { entry.0 == key and identical(entry.1, value) }
 }
