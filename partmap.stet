@@ -184,7 +184,7 @@ pub fn PartialMap.gaps(self, range: Range<K>) -> List<Range<K>> {
       == (range.has_above(edge) and not @status_above(edge).is_complete)
   }
 
-  claim ranges.are_apart(result)
+  claim ranges.ranges_are_joined(result)
 
   @complete.ranges_with(range, false)
 }
@@ -202,7 +202,7 @@ pub fn PartialMap.complete_ranges(self, range: Range<K>) -> List<Range<K>> {
       == (range.has_above(edge) and @status_above(edge).is_complete)
   }
 
-  claim ranges.are_apart(result)
+  claim ranges.ranges_are_joined(result)
 
   @complete.ranges_with(range, true)
 }
@@ -211,7 +211,7 @@ pub fn PartialMap.complete_ranges(self, range: Range<K>) -> List<Range<K>> {
 pub fn PartialMap.next(self, edge: Edge<K>) -> Neighbor<K, V> {
   claim never panics
   claim terminates
-  claim @confirms(result)
+  claim @really_has(result)
   claim match result {
     :entry(key, _) => edge.is_below_key(key) and @is_absent_between(edge, :before(key))
     :gap(gap) => not gap.low.is_below(edge) and @is_absent_between(edge, gap.low)
@@ -240,7 +240,7 @@ pub fn PartialMap.next(self, edge: Edge<K>) -> Neighbor<K, V> {
 pub fn PartialMap.previous(self, edge: Edge<K>) -> Neighbor<K, V> {
   claim never panics
   claim terminates
-  claim @confirms(result)
+  claim @really_has(result)
   claim match result {
     :entry(key, _) => not edge.is_below_key(key) and @is_absent_between(:after(key), edge)
     :gap(gap) => not edge.is_below(gap.high) and @is_absent_between(gap.high, edge)
@@ -320,7 +320,7 @@ pub fn PartialMap.load(edit self, take page: Page<K, V>) -> List<TurnedAway<K>> 
     every part in result { (old self).remembers(part) }
   }
 
-  claim if succeeds { are_in_order(result) }
+  claim if succeeds { parts_are_joined(result) }
 
   check_entries(page.range, page.entries)
 
@@ -354,7 +354,7 @@ pub fn PartialMap.load(edit self, take page: Page<K, V>) -> List<TurnedAway<K>> 
           and any done in runs[..index] { done.range.has_above(edge) })
     }
 
-    invariant are_in_order(turned_away)
+    invariant parts_are_joined(turned_away)
     invariant every part in turned_away {
       every later in runs[index..] {
         Run { range: part.range, value: some(part.revision) }.precedes(later)

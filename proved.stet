@@ -619,13 +619,13 @@ fn a_follower_agrees_with_the_source<K: Key + Ordered + Copy + Owned, V: Copy + 
     if step is :call(change) { source.bears_out(change, key) }
   }
 
-  claim if is_truthful { source.confirms(result, key) }
+  claim if is_truthful { source.is_mirrored_in(result, key) }
 
   feed = source.feed
   var map = PartialMap<K, V>.new(), loaded = 0
   for step in steps {
     invariant 0 <= loaded <= feed.size
-    invariant if is_truthful { source.confirms(map, key) }
+    invariant if is_truthful { source.is_mirrored_in(map, key) }
     invariant if is_truthful {
       every at in 0..loaded {
         if feed[at].range.has(key) { is_at_least(map.revision_of(key), feed[at].revision) }
@@ -662,8 +662,8 @@ fn apply_truth<K: Key + Ordered + Copy + Owned, V: Copy + Owned>(
   key: K,
 ) {
   proved require change is not :forget(_) | :catch_up(_, _)
-  claim if source.confirms(old map, key) and source.bears_out(change, key) {
-    source.confirms(map, key)
+  claim if source.is_mirrored_in(old map, key) and source.bears_out(change, key) {
+    source.is_mirrored_in(map, key)
   }
 
   claim if (old map).revision_of(key) is some(was) { is_at_least(map.revision_of(key), was) }
@@ -731,7 +731,7 @@ spec fn Source.bears_out(self, change: Change<K, V>, key: K) -> Bool {
 }
 
 // Whether a key, if it's present or absent, is as the source had it at that key's revision.
-spec fn Source.confirms<K: Key + Ordered + Copy + Owned, V: Copy + Owned>(
+spec fn Source.is_mirrored_in<K: Key + Ordered + Copy + Owned, V: Copy + Owned>(
   self,
   map: PartialMap<K, V>,
   key: K,

@@ -106,9 +106,15 @@ pub proof fn key_is_above_its_edge<K: Ordered + Copy>(range: Range<K>, key: K) {
   claim range.has_above(:before(key)) == range.has(key)
 }
 
-// Whether these ranges are in ascending order, with none empty and no two touching.
-pub spec fn are_apart<K: Ordered + Copy>(ranges: [Range<K>]) -> Bool {
+// Whether a range lies below another, and touches it only if that's allowed.
+pub spec fn Range.precedes<K: Ordered + Copy>(self, later: Range<K>, may_touch: Bool) -> Bool {
+  @high.is_below(later.low) or (may_touch and @high == later.low)
+}
+
+// A list is "joined" if it's in ascending order, nothing in it is empty, and no two of its items
+// could be one. Any two ranges that touch could be.
+pub spec fn ranges_are_joined<K: Ordered + Copy>(ranges: [Range<K>]) -> Bool {
   every j, later in ranges {
-    not later.is_empty() and every i in 0..j { ranges[i].high.is_below(later.low) }
+    not later.is_empty() and every i in 0..j { ranges[i].precedes(later, false) }
   }
 }

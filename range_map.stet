@@ -3,7 +3,7 @@
 part proofs/range_map
 
 import sorted { SortedMap }
-import ./range { Edge, Range, are_apart }
+import ./range { Edge, Range, ranges_are_joined }
 import ./slices { first_in, last_in, out_of_room, put_in, remove_in }
 
 // An edge beside a key, in a form that sorts: the key, and whether the edge is after it.
@@ -117,7 +117,7 @@ pub fn RangeMap.ranges_with(self, range: Range<K>, value: T) -> List<Range<K>> {
       == (range.has_above(edge) and @value_above(edge) == value)
   }
 
-  claim are_apart(result)
+  claim ranges_are_joined(result)
 
   @runs(range).filter(run => run.value == value).map(run => run.range)
 }
@@ -195,6 +195,5 @@ fn just_above<K: Copy>(edge: Edge<K>) -> Edge<Position<K>> {
 
 // Whether a run lies below another, and touches it only if their values differ.
 pub spec fn Run.precedes<K: Ordered + Copy, T: Equal>(self, later: Run<K, T>) -> Bool {
-  @range.high.is_below(later.range.low)
-    or (@range.high == later.range.low and @value != later.value)
+  @range.precedes(later.range, @value != later.value)
 }

@@ -56,7 +56,7 @@ pub fn PartialMap.save(self, range: Range<K> = Range.everything()) -> Snapshot<K
   }
 
   claim every piece in result.pieces { @is_copied_in(piece) }
-  claim are_joined(result.pieces)
+  claim pieces_are_joined(result.pieces)
 
   var pieces = List<Piece<K, V>>()
   runs = @revisions.runs(range)
@@ -67,7 +67,7 @@ pub fn PartialMap.save(self, range: Range<K> = Range.everything()) -> Snapshot<K
     }
 
     invariant every piece in pieces { @is_copied_in(piece) }
-    invariant are_joined(pieces)
+    invariant pieces_are_joined(pieces)
     invariant every piece in pieces {
       every later in runs[index..] {
         Run { range: piece.range, value: some(piece.revision) }.precedes(later)
@@ -98,7 +98,7 @@ fn PartialMap.pieces_at(self, range: Range<K>, revision: Int) -> List<Piece<K, V
   }
 
   claim every piece in result { @is_copied_in(piece) }
-  claim are_joined(result)
+  claim pieces_are_joined(result)
 
   @complete.runs(range).map(run => Piece<K, V> {
     range: run.range,

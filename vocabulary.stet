@@ -65,7 +65,7 @@ pub spec fn PartialMap.is_gap_between(self, low: Edge<K>, high: Edge<K>) -> Bool
 }
 
 // Whether an entry really is present, or a gap really is one.
-pub spec fn PartialMap.confirms(self, neighbor: Neighbor<K, V>) -> Bool {
+pub spec fn PartialMap.really_has(self, neighbor: Neighbor<K, V>) -> Bool {
   match neighbor {
     :entry(key, value) => @get(key) is :present(found) and identical(found, value)
     :gap(gap) => not gap.is_empty() and @is_gap_between(gap.low, gap.high) and every key: K {
@@ -135,13 +135,11 @@ pub spec fn PartialMap.remembers(self, part: TurnedAway<K>) -> Bool {
   }
 }
 
-// Whether these parts are in ascending order, with none empty, and touch only if their revisions
-// differ.
-pub spec fn are_in_order<K: Ordered + Copy>(parts: [TurnedAway<K>]) -> Bool {
+// As `ranges_are_joined`, but two parts may touch if their revisions differ.
+pub spec fn parts_are_joined<K: Ordered + Copy>(parts: [TurnedAway<K>]) -> Bool {
   every j, later in parts {
     not later.range.is_empty() and every i in 0..j {
-      parts[i].range.high.is_below(later.range.low)
-        or (parts[i].range.high == later.range.low and parts[i].revision != later.revision)
+      parts[i].range.precedes(later.range, parts[i].revision != later.revision)
     }
   }
 }
@@ -166,14 +164,12 @@ pub spec fn PartialMap.is_copied_in(self, piece: Piece<K, V>) -> Bool {
     }
 }
 
-// Whether these pieces are in ascending order, with none empty, and touch only if their revisions
-// or their marks differ.
-pub spec fn are_joined<K: Ordered + Copy, V>(pieces: [Piece<K, V>]) -> Bool {
+// As `ranges_are_joined`, but two pieces may touch if their revisions or their marks differ.
+pub spec fn pieces_are_joined<K: Ordered + Copy, V>(pieces: [Piece<K, V>]) -> Bool {
   every j, later in pieces {
     not later.range.is_empty() and every i in 0..j {
-      pieces[i].range.high.is_below(later.range.low)
-        or (pieces[i].range.high == later.range.low
-          and (pieces[i].revision != later.revision or pieces[i].is_complete != later.is_complete))
+      differ = pieces[i].revision != later.revision or pieces[i].is_complete != later.is_complete
+      pieces[i].range.precedes(later.range, differ)
     }
   }
 }
