@@ -5,7 +5,7 @@
 // proofs for its own key type. Each call claims that it doesn't panic instead.
 pub module
 
-part snapshots, vocabulary, proofs/partmap
+part snapshots, overwriting, vocabulary, proofs/partmap
 
 import json { Json }
 import sorted { SortedMap }
@@ -311,7 +311,7 @@ pub fn PartialMap.load(edit self, take page: Page<K, V>) -> List<TurnedAway<K>> 
   // The answer has just the places that the page was too old for, even those between keys.
   claim if succeeds {
     every edge: Edge<K> {
-      (any part in result { part.range.has_above(edge) })
+      is_named(result, edge)
         == (given.range.has_above(edge) and not (old self).accepts_above(given, edge))
     }
   }
@@ -325,79 +325,10 @@ pub fn PartialMap.load(edit self, take page: Page<K, V>) -> List<TurnedAway<K>> 
   check_entries(page.range, page.entries)
 
   Page { range, revision, entries } = take page
-  runs = @revisions.runs(range)
-  var turned_away = List<TurnedAway<K>>()
-  for index, run in runs {
-    invariant @entries.is_valid()
-    invariant every edge: Edge<K> {
-      if (old self).accepts_above(given, edge)
-          and any done in runs[..index] { done.range.has_above(edge) } {
-        @revisions.value_above(edge) == revision and @complete.value_above(edge)
-      } else {
-        edge is :end
-          or (@revisions.value_above(edge) == (old @revisions).value_above(edge)
-            and @complete.value_above(edge) == (old @complete).value_above(edge))
-      }
-    }
-
-    invariant every key: K {
-      if (old self).accepts(given, key) and any done in runs[..index] { done.range.has(key) } {
-        @entries.value_of(key) is none
-      } else {
-        identical(@entries.value_of(key), (old @entries).value_of(key))
-      }
-    }
-
-    invariant every edge: Edge<K> {
-      (any part in turned_away { part.range.has_above(edge) })
-        == (not (old self).accepts_above(given, edge)
-          and any done in runs[..index] { done.range.has_above(edge) })
-    }
-
-    invariant parts_are_joined(turned_away)
-    invariant every part in turned_away {
-      every later in runs[index..] {
-        Run { range: part.range, value: some(part.revision) }.precedes(later)
-      }
-    }
-
-    if run.value is some(remembered) and remembered > revision {
-      turned_away.push(TurnedAway { range: run.range, revision: remembered })
-      continue
-    }
-
-    remove_in(edit @entries, run.range)
-    @revisions.set(run.range, revision)
-    @complete.set(run.range, true)
-  }
-
-  prove every key: K {
-    if (old self).accepts(given, key) {
-      @revisions.get(key) == revision and @complete.get(key) and @entries.value_of(key) is none
-    } else {
-      @revisions.get(key) == (old @revisions).get(key)
-        and @complete.get(key) == (old @complete).get(key)
-        and identical(@entries.value_of(key), (old @entries).value_of(key))
-    }
-  }
+  turned_away = @overwrite(range, revision, :page)
 
   // Any key of the page that has another revision now has a newer one.
-  spec cleared = @entries
-  for index, (key, value) in take entries {
-    invariant @entries.is_valid()
-    invariant every entry in given.entries[..index] {
-      if (old self).accepts(given, entry.0) { identical(@entries.value_of(entry.0), some(entry.1)) }
-    }
-
-    invariant every other: K {
-      if not ((old self).accepts(given, other) and has_entry(given.entries, other)) {
-        identical(@entries.value_of(other), cleared.value_of(other))
-      }
-    }
-
-    if @revisions.get(key) == revision { put_in(edit @entries, key, value) }
-  }
-
+  put_all(edit @entries, entries.into_filtered(entry => @revisions.get(entry.0) == revision))
   turned_away
 }
 
@@ -470,7 +401,7 @@ pub fn PartialMap.mark_changed(edit self, range: Range<K>, revision: Int) {
       }
   }
 
-  advance(edit @revisions, edit @complete, range, revision, false)
+  _ = @overwrite(range, revision, :change)
 }
 
 // Says that the map has had every change to a range up to this revision. The range takes the
@@ -496,57 +427,7 @@ pub fn PartialMap.catch_up(edit self, range: Range<K>, revision: Int) {
       }
   }
 
-  runs = @revisions.runs(range)
-  for index, run in runs {
-    invariant every edge: Edge<K> {
-      before = (old @revisions).value_above(edge)
-      if any done in runs[..index] { done.range.has_above(edge) } {
-        @revisions.value_above(edge) == max(before else revision, revision)
-      } else {
-        edge is :end or @revisions.value_above(edge) == before
-      }
-    }
-
-    if run.value is some(remembered) and remembered >= revision { continue }
-    @revisions.set(run.range, revision)
-  }
-}
-
-// Gives a range this revision and this state, except where it has the same revision or a newer one.
-fn advance<K: Key + Ordered + Copy + Owned>(
-  edit revisions: RangeMap<K, Int?>,
-  edit complete: RangeMap<K, Bool>,
-  range: Range<K>,
-  revision: Int,
-  is_complete: Bool,
-) {
-  claim every edge: Edge<K> {
-    if range.has_above(edge) and not is_at_least((old revisions).value_above(edge), revision) {
-      revisions.value_above(edge) == revision and complete.value_above(edge) == is_complete
-    } else {
-      edge is :end
-        or (revisions.value_above(edge) == (old revisions).value_above(edge)
-          and complete.value_above(edge) == (old complete).value_above(edge))
-    }
-  }
-
-  runs = revisions.runs(range)
-  for index, run in runs {
-    invariant every edge: Edge<K> {
-      if not is_at_least((old revisions).value_above(edge), revision)
-          and any done in runs[..index] { done.range.has_above(edge) } {
-        revisions.value_above(edge) == revision and complete.value_above(edge) == is_complete
-      } else {
-        edge is :end
-          or (revisions.value_above(edge) == (old revisions).value_above(edge)
-            and complete.value_above(edge) == (old complete).value_above(edge))
-      }
-    }
-
-    if run.value is some(remembered) and remembered >= revision { continue }
-    revisions.set(run.range, revision)
-    complete.set(run.range, is_complete)
-  }
+  _ = @overwrite(range, revision, :catching_up)
 }
 
 // An entry outside the range would have no revision to protect it, and a repeated key has no one

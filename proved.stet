@@ -4,7 +4,7 @@
 import json
 import ./partmap {
   Edge, Page, PartialMap, Piece, Range, Snapshot, Status, TurnedAway, are_restorable, has_entry,
-  is_at_least, is_well_formed, value_in,
+  is_at_least, is_named, is_well_formed, value_in,
 }
 import ./slices { out_of_room }
 
@@ -381,10 +381,6 @@ fn waiting_for_a_part_is_just_enough<K: Key + Ordered + Copy + Owned, V: Copy + 
 
   first = map.load(page)
   (first, map.load(retry))
-}
-
-spec fn is_named<K: Ordered + Copy>(parts: [TurnedAway<K>], edge: Edge<K>) -> Bool {
-  any part in parts { part.range.has_above(edge) }
 }
 
 // What was saved is never refused, and it tells a new map all that was known of the range, and

@@ -169,63 +169,20 @@ fn PartialMap.restore_piece(edit self, take piece: Piece<K, V>, as_marked: Bool)
   }
 
   Piece { range, revision, is_complete, entries } = take piece
-
-  // The entries go first, since the old revisions say where they belong.
-  runs = @revisions.runs(range)
-  for index, run in runs {
-    invariant @entries.is_valid()
-    invariant every key: K {
-      if replaces_entries(@revisions.get(key), revision, is_complete)
-          and any done in runs[..index] { done.range.has(key) } {
-        @entries.value_of(key) is none
-      } else {
-        identical(@entries.value_of(key), (old @entries).value_of(key))
-      }
-    }
-
-    prove every key: K {
-      if run.range.has(key) { range.has(key) and @revisions.get(key) == run.value }
-    }
-
-    if replaces_entries(run.value, revision, is_complete) { remove_in(edit @entries, run.range) }
+  cause: Cause = match (is_complete, as_marked) {
+    (true, false) => :trusted_piece
+    (true, true) => :distrusted_piece
+    (false, _) => :change
   }
 
-  prove every key: K {
-    if range.has(key) and replaces_entries(@revisions.get(key), revision, is_complete) {
-      @entries.value_of(key) is none
-    } else {
-      identical(@entries.value_of(key), (old @entries).value_of(key))
-    }
-  }
+  // A marked piece's entries may be older than its revision, and so older than the map's own.
+  accepted = entries.into_filtered(entry => {
+    remembered = @revisions.get(entry.0)
+    if is_complete { cause.beats(revision, remembered) } else { remembered is none }
+  })
 
-  spec cleared = @entries
-  for index, (key, value) in take entries {
-    invariant @entries.is_valid()
-    invariant every entry in given.entries[..index] {
-      if replaces_entries(@revisions.get(entry.0), revision, is_complete) {
-        identical(@entries.value_of(entry.0), some(entry.1))
-      }
-    }
-
-    invariant every other: K {
-      if not (replaces_entries(@revisions.get(other), revision, is_complete)
-          and has_entry(given.entries, other)) {
-        identical(@entries.value_of(other), cleared.value_of(other))
-      }
-    }
-
-    if replaces_entries(@revisions.get(key), revision, is_complete) {
-      put_in(edit @entries, key, value)
-    }
-  }
-
-  advance(edit @revisions, edit @complete, range, revision, is_complete and not as_marked)
-}
-
-// A marked piece's entries may be older than its revision, and so older than the map's own.
-fn replaces_entries(remembered: Int?, revision: Int, is_complete: Bool) -> Bool {
-  known = remembered else return true
-  is_complete and known < revision
+  _ = @overwrite(range, revision, cause)
+  put_all(edit @entries, accepted)
 }
 
 // Pieces that overlap would give a place two states.

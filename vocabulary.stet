@@ -128,6 +128,11 @@ pub spec fn PartialMap.accepts_above(self, page: Page<K, V>, edge: Edge<K>) -> B
   page.range.has_above(edge) and (@status_above(edge).revision else page.revision) <= page.revision
 }
 
+// Whether one of these parts has the place above an edge.
+pub spec fn is_named<K: Ordered + Copy>(parts: [TurnedAway<K>], edge: Edge<K>) -> Bool {
+  any part in parts { part.range.has_above(edge) }
+}
+
 // Whether a part's revision is the one that's remembered all through it.
 pub spec fn PartialMap.remembers(self, part: TurnedAway<K>) -> Bool {
   every edge: Edge<K> {
