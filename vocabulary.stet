@@ -81,8 +81,16 @@ pub spec fn has_entry<K: Ordered + Copy, V>(entries: [(K, V)], key: K) -> Bool {
   any entry in entries { entry.0 == key }
 }
 
-// The value that some entries give a key, or none if they leave it out.
+// The value that some entries give a key, or none if they leave it out. Proofs are much quicker
+// from its claims than from its body.
 pub spec fn value_in<K: Ordered + Copy, V>(entries: [(K, V)], key: K) -> V? {
+  opaque
+
+  claim (result is not none) == has_entry(entries, key)
+  claim if result is some(value) {
+    any entry in entries { entry.0 == key and identical(entry.1, value) }
+  }
+
   at = entries.find_where(entry => entry.0 == key) else return none
   some(entries[at].1)
 }
