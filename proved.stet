@@ -67,15 +67,15 @@ fn call_everything<K: Key + Ordered + Copy + Owned, V: Copy + Owned>(inputs: Inp
   _ = absence_is_never_in_doubt(changes, key)
   _ = a_follower_agrees_with_the_source(source, steps, key)
 
-  var map = absence_has_a_page(changes, key)
-  older_pages_do_no_harm(edit map, page, changes, key)
+  var map = a_key_is_absent_just_when_left_out(changes, key)
+  a_page_stands_until_it_is_replaced(edit map, page, changes, key)
   _ = no_page_is_lost_in_silence(edit map, page, key, edge)
   _ = waiting_for_a_part_is_just_enough(edit map, page, retry, edge)
   _ = (map.size(), map.get(key), map.revision_of(key), map.next(edge), map.previous(edge))
   _ = (map.query(page.range), map.gaps(page.range), map.complete_ranges(page.range))
   _ = a_new_map_knows_what_was_saved(map, page.range, key, edge)
   _ = restoring_newest_first_loses_nothing(edit map, page.range, changes, retry.range, key)
-  a_snapshot_is_never_news(edit map, snapshot, as_marked, key, edge)
+  restoring_changes_only_older_places(edit map, snapshot, as_marked, key, edge)
   a_marked_piece_vouches_for_nothing(edit map, snapshot, as_marked, key)
   _ = restoring_as_marked_loses_nothing(map, snapshot, key, edge)
   catching_up_hides_nothing(edit map, page.range, page.revision, key, edge)
@@ -125,7 +125,7 @@ fn try_to_restore<K: Key + Ordered + Copy + Owned, V: Copy + Owned>(
 }
 
 // Says just when a key is absent after a history of changes to a new map.
-fn absence_has_a_page<K: Key + Ordered + Copy + Owned, V: Copy + Owned>(
+fn a_key_is_absent_just_when_left_out<K: Key + Ordered + Copy + Owned, V: Copy + Owned>(
   changes: [Change<K, V>],
   key: K,
 ) -> PartialMap<K, V> {
@@ -307,7 +307,7 @@ spec fn puts_in_doubt<K: Ordered + Copy, V>(change: Change<K, V>, revision: Int,
 // Once a page has been accepted for a key, the map keeps to that page until the key is forgotten
 // or it's covered by a page that isn't older, or by a complete piece that's newer. Nothing else can
 // change its entry, or give it one.
-fn older_pages_do_no_harm<K: Key + Ordered + Copy + Owned, V: Copy + Owned>(
+fn a_page_stands_until_it_is_replaced<K: Key + Ordered + Copy + Owned, V: Copy + Owned>(
   edit map: PartialMap<K, V>,
   page: Page<K, V>,
   later: [Change<K, V>],
@@ -318,14 +318,14 @@ fn older_pages_do_no_harm<K: Key + Ordered + Copy + Owned, V: Copy + Owned>(
   claim succeeds == is_well_formed(page)
   claim if succeeds
       and is_accepted
-      and later.all(change => is_outranked(change, page.revision, key)) {
+      and later.all(change => spares_entry(change, page.revision, key)) {
     map.keeps_to(page.entries, key)
   }
 
   _ = map.load(page)
   for index, change in later {
     invariant if is_accepted
-        and later[..index].all(done => is_outranked(done, page.revision, key)) {
+        and later[..index].all(done => spares_entry(done, page.revision, key)) {
       map.keeps_to(page.entries, key) and is_at_least(map.revision_of(key), page.revision)
     }
 
@@ -333,7 +333,10 @@ fn older_pages_do_no_harm<K: Key + Ordered + Copy + Owned, V: Copy + Owned>(
   }
 }
 
-spec fn is_outranked<K: Ordered + Copy, V>(change: Change<K, V>, revision: Int, key: K) -> Bool {
+// Whether a change has no right to replace or drop the entry that a page at this revision gave a
+// key. Marking and catching up never have, however new they are, since they bring no entries. Nor
+// has a marked piece, whose entries may be older than its revision.
+spec fn spares_entry<K: Ordered + Copy, V>(change: Change<K, V>, revision: Int, key: K) -> Bool {
   match change {
     :load(page) => page.revision < revision or not speaks_for(page, key)
     :forget(range) => not range.has(key)
@@ -450,7 +453,7 @@ fn restoring_newest_first_loses_nothing<K: Key + Ordered + Copy + Owned, V: Copy
 
 // The harm in restoring is that old news from the disk undoes what was just fetched. So a place
 // only changes if a piece that covers it is newer than what's remembered there.
-fn a_snapshot_is_never_news<K: Key + Ordered + Copy + Owned, V: Copy + Owned>(
+fn restoring_changes_only_older_places<K: Key + Ordered + Copy + Owned, V: Copy + Owned>(
   edit map: PartialMap<K, V>,
   snapshot: Snapshot<K, V>,
   as_marked: Bool,
