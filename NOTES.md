@@ -33,8 +33,6 @@ None.
     pages arrive.
 
 ## Other rules
-- Revisions are any Ints, and are compared across the whole map, so they have to come from one
-  sequence wherever pages overlap.
 - An empty range is allowed. It has no entries and no gaps, and changing it does nothing. A piece
   with an empty range still has to be in order.
 - `next` and `previous` never return a stale entry. They return the gap that it's in.

@@ -1,10 +1,15 @@
 # partmap
-An ordered map for data that's loaded in pieces, such as a chat history or a calendar. You give it
-each fetched page, with the range of keys that the page covers completely and a revision number. It
-tells you which keys are present, which are known to be absent, and which ranges are still to be
-fetched. It does no fetching itself.
+This package is an ordered map for data that's loaded in pieces, such as a chat history or a
+calendar. It tells you which keys are present, which are known to be absent, and which ranges are
+still to be fetched. It does no fetching itself.
 
-Add it with `stet add PATH/TO/partmap me/partmap`, and then:
+## Getting started
+You hand the map each *page* that you fetch. A page has a range of keys, every entry that the source
+had in that range, and a *revision*, which is a number that grows as the source changes. The map
+joins the ranges, and keeps an older page from undoing a newer one. A range that it can vouch for is
+*complete*. Any other is a *gap*, and that's what you fetch next.
+
+Add the package with `stet add PATH/TO/partmap me/partmap`, and then run this program:
 
 ```stet
 import me/partmap { Page, PartialMap, Range }
@@ -33,9 +38,28 @@ fn main() {
 }
 ```
 
-demo/main.stet is a chat client that pages backward through a server's history.
+demo/main.stet is a longer example, a chat client that pages backward through a server's history.
 
-## Keys and ranges
+## Calls
+| Call | What it does |
+|-|-|
+| `load(page)` | Replaces what's in the page's range, except where a newer revision is remembered, and returns [the parts that it turned away](#pages-that-are-too-old). On a tie, the page that's loaded last wins. Fails with `BadPage` if an entry is outside the range or a key is repeated. |
+| `get(key)` | Returns `:present(value)`, `:absent` or `:unknown`, or `:stale(value)` for an entry that's marked for reloading. |
+| `query(range)` | Returns the `entries` and the `gaps` in a range, in order. An entry that's inside a gap is stale. |
+| `gaps(range)`, `complete_ranges(range)` | Return the parts that are still to be fetched, and the rest. |
+| `next(edge)`, `previous(edge)` | Return the nearest `:entry(key, value)`, or the `:gap(range)` that's in the way, or `:nothing` if there's known to be no more. |
+| `forget(range)` | Drops the entries and the revisions, so a page of any age can then be loaded there. That [needs care if you follow a feed](#forgetting-while-you-follow-a-feed). |
+| `mark_stale(range)` | Makes the range a gap, but keeps its entries, and still turns older pages away. Any other page clears the mark, even one that was already on its way. |
+| `mark_changed(range, revision)` | The same, for when you know the revision of a change. A page from before it can't clear the mark, and a part that already has it isn't marked. |
+| `catch_up(range, revision)` | Gives the range this revision, except where it has the same one or a newer one, and leaves its entries and its gaps as they are. It's for [following a feed](#following-a-feed-of-changes). |
+| `save(range)`, `restore(snapshot)` | [Copy what's known of a range, and take it back](#saving-and-restoring). |
+| `revision_of(key)`, `size()` | Return the revision that's remembered for a key, and the number of entries held. |
+
+Every answer prints whenever its keys and values do, as in `entry(15, lunch?)` or
+`view(entries: [(12, hi)], gaps: [[0, 10)])`, and so does an edge, as in `before(m)`. A log line
+quotes it as one field.
+
+## Keys, ranges and revisions
 A key can be an integer, a text, a time, a tuple of those, or a record that says `is Ordered`. A
 range lies between two *edges*, each of which is `:start`, `:before(key)`, `:after(key)` or `:end`.
 
@@ -50,6 +74,10 @@ when they share an edge. The map doesn't know that 6 comes straight after 5, so 
 and dates use `span`, or start each page at the edge of the gap that it fills.
 
 If a server cuts a page short, give the page just the range that it did cover, as the demo does.
+
+A revision is any Int, and a greater one is newer. Revisions are compared across the whole map, so
+they have to come from one sequence wherever pages overlap. If two states of the source share a
+revision, a late page can undo a deletion.
 
 ## Pages that are too old
 `load` returns the parts of the page's range that it turned away, in ascending order. Each is a
@@ -69,8 +97,7 @@ for part in chat.load(page) {
 }
 ```
 
-If a part's revision is one that the source will never reach, `forget` its range. If you follow a
-feed, [mark it as changed](#forgetting-while-you-follow-a-feed) too.
+If a part's revision is one that the source will never reach, `forget` its range.
 
 ## Following a feed of changes
 If you load each new message, edit and deletion as a small page, the map remembers each one's
@@ -99,7 +126,8 @@ start each one's page where the last ended, or have your newest page of history 
 ### Forgetting while you follow a feed
 A change that was forgotten no longer counts as loaded. A late page could undo it, and catching up
 would then keep that page's entries for good, with no gap to fetch. So **mark each range that you
-forget as changed,** straight away, at the last revision that you had from the feed:
+forget as changed,** straight away, at the last revision that you had from the feed. Do that whether
+you forget it to save memory or to drop a wrong revision:
 
 ```stet
 import me/partmap { Page, PartialMap, Range }
@@ -204,7 +232,8 @@ nothing is loaded, so a snapshot that's restored afterward would be trusted ther
 
 **Restore several snapshots newest first.** `mark_stale` doesn't change a revision, so of two
 snapshots that tie, the map can't tell which is newer, and keeps the first. Oldest first, you'd lose a
-mark that you made between them.
+mark that you made between them. In either order, an older snapshot brings back a range that you
+forgot between them.
 
 If you don't trust what you saved, write `restore(snapshot, as_marked: true)`. That leaves the same
 entries and revisions, but marks each place that it changes. So a complete piece still replaces older
@@ -230,36 +259,30 @@ Every field is required. Text that's cut short or malformed, or has a backward r
 rounds them past 2^53. It's a saved type, so run `stet accept` before you release a program that
 writes one. Stet then checks that changes to your own keys and values can still read old files.
 
-## Calls
-| Call | What it does |
-|-|-|
-| `load(page)` | Replaces what's in the page's range, except where a newer revision is remembered, and returns the parts that it turned away. On a tie, the page that's loaded last wins. Fails with `BadPage` if an entry is outside the range or a key is repeated. |
-| `get(key)` | Returns `:present(value)`, `:absent` or `:unknown`, or `:stale(value)` for an entry that's marked for reloading. |
-| `query(range)` | Returns the `entries` and the `gaps` in a range, in order. An entry that's inside a gap is stale. |
-| `gaps(range)`, `complete_ranges(range)` | Return the parts that are still to be fetched, and the rest. |
-| `next(edge)`, `previous(edge)` | Return the nearest `:entry(key, value)`, or the `:gap(range)` that's in the way, or `:nothing` if there's known to be no more. |
-| `forget(range)` | Drops the entries and the revisions. A page of any age can then be loaded there, so if you follow a feed, [mark the range as changed](#forgetting-while-you-follow-a-feed) straight away. |
-| `mark_stale(range)` | Makes the range a gap, but keeps its entries, and still turns older pages away. Any other page clears the mark, even one that was already on its way. |
-| `mark_changed(range, revision)` | The same, for when you know the revision of a change. A page from before it can't clear the mark, and a part that already has it isn't marked. |
-| `catch_up(range, revision)` | Gives the range this revision, except where it has the same one or a newer one, and leaves its entries and its gaps as they are. Use it when you've loaded every change up to that revision, and marked what you've forgotten. While pages are on their way, [catch up only the complete ranges](#fetching-while-you-follow-a-feed). |
-| `save(range)`, `restore(snapshot)` | Copy what's known of a range, and take it back, as above. Restore several snapshots newest first. |
-| `revision_of(key)`, `size()` | Return the revision that's remembered for a key, and the number of entries held. |
+**A snapshot only reads back if each of its keys and values would by itself.** For example, a
+`json.Tree` that you nest over 100 deep is written with no complaint, but then the whole snapshot
+fails to read.
 
+## Speed
 `get`, `next` and `previous` take logarithmic time. The calls on a range also take time for what's
 in that range. In a map of a million entries, we measured 0.1 µs for a `get` in key order, 0.4 µs
 for one out of order, and 20 µs to load a page of 50. Saving it all as JSON and restoring it took
 0.2 s, and catching up a million revisions took 0.4 s. Answers are copies, so wrap a large value in
 `Frozen`.
 
-Every answer prints whenever its keys and values do, as in `entry(15, lunch?)` or
-`view(entries: [(12, hi)], gaps: [[0, 10)])`, and so does an edge, as in `before(m)`. A log line
-quotes it as one field.
-
 ## What's proved
 These rules are about what the map was told. It can't check that a page has all of its range's
 entries, that you'd loaded every change before you caught up, or that a snapshot is still current. If
 one of those is wrong, a key can be absent here though the source has it.
 
+The proofs are checked for three maps: Int to Text, Text to Text, and a record of a time and an id to
+a record of a text. Other types run the same code, but aren't proved. The proofs rest on the claims of
+Stet's `sorted` and `json` packages.
+
+What's said of gaps and parts includes those that hold no key, such as the one between `:after(5)`
+and `:before(6)`.
+
+### Looking things up
 - After any history of calls, a key is absent just when both of these hold:
   - The last page or complete piece that was accepted for it left it out. A page is accepted if it's
     valid and isn't older than the key's revision. A piece has to be newer.
@@ -267,6 +290,12 @@ one of those is wrong, a key can be absent here though the source has it.
     as marked, only count if they're newer than the key's revision, which catching up may have raised.
 - `next` and `previous` pass over absent keys alone, and over no gap. The entry or gap that they
   return is real, and a gap is as long as it can be on that side of the edge.
+- A query gives just the entries held in its range, in order, and `size` counts all that are held.
+  Both include stale entries.
+- Gaps are just the parts of a range that aren't loaded or are marked, and complete ranges are the
+  rest. Each list is in order, and no two of its ranges touch.
+
+### Loading, forgetting and marking
 - While a key is remembered, an older page or piece can't change its entry or bring back a deleted
   one. A page with the same revision can.
 - Wherever a page isn't older than what's remembered, the map then has just that page's entries, and
@@ -274,23 +303,23 @@ one of those is wrong, a key can be absent here though the source has it.
 - `load` returns just the rest of the page's range, as the parts that it turned away. They're in
   order, none is empty, and two touch only if their revisions differ. A part's revision is the oldest
   at which the next page would be accepted there.
-- A query gives just the entries held in its range, in order, and `size` counts all that are held.
-  Both include stale entries.
-- Gaps are just the parts of a range that aren't loaded or are marked, and complete ranges are the
-  rest. Each list is in order, and no two of its ranges touch.
+- Only a bad page is refused, and it changes nothing. The failure names its first bad entry, and a
+  fault that this entry has.
 - Forgetting and marking do what the table of calls says. Neither they nor loading change anything
   outside their range.
+
+### Catching up with a feed
 - Catching up gives each place in its range the greater of its own revision and the new one. It
   changes no entry, no gap, and nothing outside its range. If the range isn't empty, and has no gap
   and no newer revision, `save(range)` then gives one complete piece at that revision.
 - Catching up only the complete ranges leaves each gap's revision as it was. So the gap accepts the
   same pages, and one where nothing is remembered is still left out of a snapshot.
-- If you load the source's changes in order, from the first, catch up no further than that, and mark
-  what you forget as shown above, each present or absent key is as the source had it at that key's
-  revision, however late your pages arrive. That takes each page and complete piece to be true at its
-  own revision, and no key to change twice at one revision.
-- Only a bad page is refused, and it changes nothing. The failure names its first bad entry, and a
-  fault that this entry has.
+- If you load the source's changes in order, from the first, catch up no further than that, and keep
+  to [the rule for forgetting](#forgetting-while-you-follow-a-feed), each present or absent key is as
+  the source had it at that key's revision, however late your pages arrive. That takes each page and
+  complete piece to be true at its own revision, and no key to change twice at one revision.
+
+### Snapshots
 - A snapshot's pieces cover just the places in the saved range where a revision is remembered, and
   have the map's revisions, marks and entries there. Pieces and entries are in order, no piece's range
   is empty, and two touch only if their revisions or marks differ.
@@ -305,27 +334,26 @@ one of those is wrong, a key can be absent here though the source has it.
   a key present or absent.
 - Only a bad snapshot is refused, and it changes nothing. The failure names its first bad piece, and
   a fault that this piece has.
-- `json.decode_saved` reads back exactly the snapshot that `json.encode` wrote.
-- Every call in the table of calls ends, and none panics, short of an edit that takes the map past
-  2^48 entries or range edges. Running out of memory isn't covered.
+- `json.decode_saved` reads back exactly the snapshot that `json.encode` wrote, for those three
+  maps. Other types have [a limit](#the-saved-form).
 
-What's said of gaps and parts includes those that hold no key, such as the one between `:after(5)`
-and `:before(6)`.
-
-The proofs are checked for three maps: Int to Text, Text to Text, and a record of a time and an id to
-a record of a text. Other types run the same code, but aren't proved. The proofs rest on the claims of
-Stet's `sorted` and `json` packages.
+### Panics
+Every call in the table of calls ends, and none panics, short of an edit that takes the map past
+2^48 entries or range edges. Running out of memory isn't covered.
 
 `stet add` says that the package has 2 calls of `panic`. Both are that limit of 2^48: one is this
 package's `out_of_room`, and the other is in `sorted`, behind it.
 
-These are only tested:
-- The words that edges, ranges, answers, snapshots and failures print.
+## What's only tested
+- Edges, ranges, answers, snapshots and failures print the words that they should.
 - A backward range is refused with `BackwardRange`, and `save()` with no range saves everything.
 - A caller who catches up too early, but marks stale each change that's turned away, has just the
   source's entries once it has loaded the rest of the feed and fetched its gaps.
-- The saved form is as shown above, bad JSON fails to read, and the examples of forgetting,
-  fetching, and saving and restoring run.
+- The marks for joining a feed partway, and for a restart, keep older pages out.
+- The saved form is as shown above, and bad JSON fails to read. So does a snapshot with a value
+  that's too deep.
+- Each whole program on this page runs and prints what its comments say. The one that saves stops at
+  a damaged file, and leaves it as it was.
 - A million entries work, with a trip through JSON or a `catch_up` in under 10 seconds. Otherwise,
   speed and memory were only measured.
 

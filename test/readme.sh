@@ -24,6 +24,10 @@ expect_example() {
   printf '%s\n' "$@" | diff - printed
 }
 
+expect_example "## Getting started" \
+  "present(hi) absent unknown" "12: hi" "15: lunch?" "fetch [0, 10)" "fetch [20, 30)" \
+  "too old for [15, 15] at 8" "fetch [20, end) first"
+
 expect_example "### Forgetting while you follow a feed" \
   "too old for [10, 20) at 8" "unknown [[10, 20)]" "absent"
 
