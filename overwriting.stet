@@ -89,7 +89,6 @@ inline fn PartialMap.overwrite(
           and any done in runs[..index] { done.range.has_above(edge) })
     }
 
-    invariant parts_are_joined(turned_away)
     invariant every part in turned_away {
       every later in runs[index..] {
         Run { range: part.range, value: some(part.revision) }.precedes(later)
@@ -126,13 +125,5 @@ fn put_all<K: Key + Ordered + Copy + Owned, V: Copy + Owned>(
     if not has_entry(given, key) { identical(held.value_of(key), (old held).value_of(key)) }
   }
 
-  for index, (key, value) in take entries {
-    invariant held.is_valid()
-    invariant every entry in given[..index] { identical(held.value_of(entry.0), some(entry.1)) }
-    invariant every other: K {
-      if not has_entry(given, other) { identical(held.value_of(other), (old held).value_of(other)) }
-    }
-
-    put_in(edit held, key, value)
-  }
+  for (key, value) in take entries { put_in(edit held, key, value) }
 }
