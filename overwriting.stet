@@ -89,6 +89,8 @@ inline fn PartialMap.overwrite(
           and any done in runs[..index] { done.range.has_above(edge) })
     }
 
+    // The parts stay in order because each lies below all the runs that are left.
+    invariant parts_are_joined(turned_away)
     invariant every part in turned_away {
       every later in runs[index..] {
         Run { range: part.range, value: some(part.revision) }.precedes(later)
@@ -125,5 +127,18 @@ fn put_all<K: Key + Ordered + Copy + Owned, V: Copy + Owned>(
     if not has_entry(given, key) { identical(held.value_of(key), (old held).value_of(key)) }
   }
 
-  for (key, value) in take entries { put_in(edit held, key, value) }
+  for index, (key, value) in take entries {
+    // The prover can find these itself, but the laws then need a longer search.
+    invariant held.is_valid()
+
+    // The entries so far are in.
+    invariant every entry in given[..index] { identical(held.value_of(entry.0), some(entry.1)) }
+
+    // No other key has changed.
+    invariant every other: K {
+      if not has_entry(given, other) { identical(held.value_of(other), (old held).value_of(other)) }
+    }
+
+    put_in(edit held, key, value)
+  }
 }
