@@ -55,14 +55,14 @@ inline fn PartialMap.overwrite(
   claim every part in result { (old self).remembers(part) }
   claim parts_are_joined(result)
 
-  runs = @revisions.runs(range)
-  var turned_away = List<TurnedAway<K>>()
-  for index, run in runs {
+  var runs = @revisions.runs(range), turned_away = List<TurnedAway<K>>()
+  spec found = runs
+  for index, edit run in runs {
     invariant @entries.is_valid()
     invariant every edge: Edge<K> {
       was_complete = (old @complete).value_above(edge)
       if cause.beats(revision, (old @revisions).value_above(edge))
-          and any done in runs[..index] { done.range.has_above(edge) } {
+          and any done in found[..index] { done.range.has_above(edge) } {
         @revisions.value_above(edge) == revision
           and @complete.value_above(edge) == (cause.is_complete else was_complete)
       } else {
@@ -75,7 +75,7 @@ inline fn PartialMap.overwrite(
     invariant every key: K {
       if cause.drops_entries
           and cause.beats(revision, (old @revisions).get(key))
-          and any done in runs[..index] { done.range.has(key) } {
+          and any done in found[..index] { done.range.has(key) } {
         @entries.value_of(key) is none
       } else {
         identical(@entries.value_of(key), (old @entries).value_of(key))
@@ -86,13 +86,13 @@ inline fn PartialMap.overwrite(
       is_named(turned_away, edge)
         == (cause is :page
           and not cause.beats(revision, (old @revisions).value_above(edge))
-          and any done in runs[..index] { done.range.has_above(edge) })
+          and any done in found[..index] { done.range.has_above(edge) })
     }
 
     // The parts stay in order because each lies below all the runs that are left.
     invariant parts_are_joined(turned_away)
     invariant every part in turned_away {
-      every later in runs[index..] {
+      every later in found[index..] {
         Run { range: part.range, value: some(part.revision) }.precedes(later)
       }
     }
@@ -102,7 +102,9 @@ inline fn PartialMap.overwrite(
       @revisions.set(run.range, revision)
       if cause.is_complete is some(is_complete) { @complete.set(run.range, is_complete) }
     } else if cause is :page and run.value is some(newer) {
-      turned_away.push(TurnedAway { range: run.range, revision: newer })
+      // This moves the range out. Copying its keys is slower, and so is a loop that takes each run.
+      lost = replace(edit run.range, Range.everything())
+      turned_away.push(TurnedAway { range: lost, revision: newer })
     }
   }
 
